@@ -1,0 +1,24 @@
+// Short ways to write the tests' inputs.
+import time
+import tzdata
+import ./place { Place }
+import ./region { ClockTime, Hours, Region }
+
+// Reads a time such as "2027-01-06 14:00".
+pub fn utc(text: Str) -> Moment {
+  time.parse("{text.replace(" ", "T")}:00Z") else panic("the test's time is malformed")
+}
+
+pub fn daily(from: Str, until: Str) -> Hours {
+  Hours {
+    from: ClockTime.read(from) else panic("the test's `from` is malformed"),
+    until: ClockTime.read(until) else panic("the test's `until` is malformed"),
+  }
+}
+
+pub fn place_in(zone_name: Str, hours: List<Hours>) -> Place {
+  Place {
+    region: Region { name: "region", hours },
+    zone: tzdata.load(zone_name) else panic("the test's zone is unknown"),
+  }
+}
