@@ -1,0 +1,38 @@
+import ./helpers { daily, place_in, utc }
+
+fn first_text(zones: [Str], from: Str, until: Str, after: Str) -> Moment? {
+  calendar = Calendar.new(zones.map(zone => place_in(zone, [daily(from, until)])))
+  calendar.first_in_hours(:text, utc(after), utc(after) + 365 * 24h)
+}
+
+test "the day begins in the westmost zone and ends in the eastmost" {
+  coasts = ["America/New_York", "America/Los_Angeles"]
+  expect first_text(coasts, "09:00", "20:00", after: "2027-01-06 14:00") == utc("2027-01-06 17:00")
+  expect first_text(coasts, "09:00", "20:00", after: "2027-01-07 00:59") == utc("2027-01-07 00:59")
+  expect first_text(coasts, "09:00", "20:00", after: "2027-01-07 01:00") == utc("2027-01-07 17:00")
+}
+
+test "zones may share no hours" {
+  zones = ["America/New_York", "Asia/Tokyo"]
+  expect first_text(zones, "09:00", "17:00", after: "2027-01-06 00:00") is none
+}
+
+test "zones may share hours only while one of them is on summer time" {
+  zones = ["America/New_York", "Europe/London"]
+  expect first_text(zones, "09:00", "14:00", after: "2027-01-06 00:00") == utc("2027-03-14 13:00")
+}
+
+test "hours that begin in a skipped hour begin at the jump" {
+  expect first_text(["America/New_York"], "02:30", "04:00", after: "2027-03-14 05:00")
+    == utc("2027-03-14 07:00")
+}
+
+test "hours that lie inside a skipped hour wait a day" {
+  expect first_text(["America/New_York"], "02:15", "02:45", after: "2027-03-14 05:00")
+    == utc("2027-03-15 06:15")
+}
+
+test "hours in a repeated hour come twice" {
+  expect first_text(["America/New_York"], "01:00", "01:30", after: "2027-11-07 05:30")
+    == utc("2027-11-07 06:00")
+}
