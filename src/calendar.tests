@@ -1,4 +1,5 @@
-import ./helpers { daily, place_in, utc }
+import ./helpers { daily, holiday, place_in, utc }
+import ./region { Holiday }
 
 fn first_text(zones: [Str], from: Str, until: Str, after: Str) -> Moment? {
   calendar = Calendar.new(zones.map(zone => place_in(zone, [daily(from, until)])))
@@ -35,4 +36,24 @@ test "hours that lie inside a skipped hour wait a day" {
 test "hours in a repeated hour come twice" {
   expect first_text(["America/New_York"], "01:00", "01:30", after: "2027-11-07 05:30")
     == utc("2027-11-07 06:00")
+}
+
+test "a holiday in either place closes its own local day" {
+  all_day = daily("00:00", "24:00")
+  calendar = Calendar.new([
+    place_in("America/New_York", [all_day], [holiday("second", "2027-01-12")]),
+    place_in("Asia/Tokyo", [all_day], [holiday("first", "2027-01-12")]),
+  ])
+  until = utc("2027-02-01 00:00")
+  expect calendar.first_open(:text, utc("2027-01-11 14:59"), until) == utc("2027-01-11 14:59")
+  expect calendar.first_open(:text, utc("2027-01-11 15:00"), until) == utc("2027-01-13 05:00")
+}
+
+test "a holiday may close only some channels, and may last 25 hours" {
+  no_calls = Holiday { ..holiday("no calls", "2027-11-07"), channels: [:phone] }
+  calendar = Calendar.new([place_in("America/New_York", [daily("00:00", "24:00")], [no_calls])])
+  midnight = utc("2027-11-07 04:00")
+  expect calendar.first_open(:email, midnight, midnight + 48h) == midnight
+  expect calendar.first_open(:phone, midnight, midnight + 48h) == midnight + 25h
+  expect calendar.first_open(:phone, midnight, midnight + 25h) is none
 }

@@ -2,7 +2,7 @@
 import time
 import tzdata
 import ./place { Place }
-import ./region { ClockTime, Hours, Region }
+import ./region { ClockTime, Holiday, Hours, Region }
 
 // Reads a time such as "2027-01-06 14:00".
 pub fn utc(text: Str) -> Moment {
@@ -16,9 +16,13 @@ pub fn daily(from: Str, until: Str) -> Hours {
   }
 }
 
-pub fn place_in(zone_name: Str, hours: List<Hours>) -> Place {
+pub fn place_in(zone_name: Str, hours: List<Hours>, holidays: List<Holiday> = []) -> Place {
   Place {
-    region: Region { name: "region", hours },
+    region: Region { name: "region", hours, holidays },
     zone: tzdata.load(zone_name) else panic("the test's zone is unknown"),
   }
+}
+
+pub fn holiday(name: Str, date: Str) -> Holiday {
+  Holiday { name, date: time.Date.read(date) else panic("the test's date is malformed") }
 }

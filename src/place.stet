@@ -37,3 +37,21 @@ pub fn Place.quiet_until(self, channel: Channel, at: Moment) -> Moment? {
   wait = @region.quiet_left_today(channel, @wall_time(at))
   if wait == 0s { none } else { @advance(at, wait) }
 }
+
+pub spec fn Place.is_holiday(self, channel: Channel, at: Moment) -> Bool {
+  @region.is_holiday(channel, @wall_time(at).day)
+}
+
+// Returns none if `at` isn't on a holiday. Otherwise it returns the next time worth trying.
+pub fn Place.holiday_until(self, channel: Channel, at: Moment) -> Moment? {
+  claim (result is not none) == @is_holiday(channel, at)
+  claim if result is some(end) {
+    at <= end and every t: Moment {
+      if at <= t < end { @is_holiday(channel, t) }
+    }
+  }
+
+  wall = @wall_time(at)
+  if @region.holiday_on(channel, wall.day) is none { return none }
+  @advance(at, 24h - wall.since_midnight)
+}

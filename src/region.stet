@@ -39,8 +39,11 @@ pub data Hours {
   until: ClockTime,
 } where from.minutes < until.minutes, "`from` must be before `until`"
 
+// Closes a whole local day, whatever the hours say.
+pub data Holiday { name: Text, date: time.Date, channels: Channels = every_channel }
+
 // Any time that `hours` doesn't allow is quiet.
-pub data Region { name: Text, hours: List<Hours> }
+pub data Region { name: Text, hours: List<Hours>, holidays: List<Holiday> = [] }
 
 pub Region is Json
 
@@ -78,4 +81,18 @@ pub fn Region.quiet_left_today(self, channel: Channel, wall: WallTime) -> Durati
   }
 
   max(opens - wall.since_midnight, 0s)
+}
+
+pub spec fn Region.is_holiday(self, channel: Channel, day: Int) -> Bool {
+  any holiday in @holidays {
+    holiday.date.day_number() == day and holiday.channels.has(channel)
+  }
+}
+
+pub fn Region.holiday_on(self, channel: Channel, day: Int) -> read Holiday? {
+  claim (result is not none) == @is_holiday(channel, day)
+
+  @holidays.first_where(
+    holiday => holiday.date.day_number() == day and holiday.channels.has(channel)
+  )
 }
