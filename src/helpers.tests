@@ -1,6 +1,7 @@
 // Short ways to write the tests' inputs.
 import time
 import tzdata
+import ./caps { Cap, Period }
 import ./place { Place }
 import ./region { ClockTime, Holiday, Hours, Region }
 
@@ -25,4 +26,8 @@ pub fn place_in(zone_name: Str, hours: List<Hours>, holidays: List<Holiday> = []
 
 pub fn holiday(name: Str, date: Str) -> Holiday {
   Holiday { name, date: time.Date.read(date) else panic("the test's date is malformed") }
+}
+
+pub fn cap_of(name: Str, limit: Size, per: Duration) -> Cap {
+  Cap { name, limit, per: Period { length: per } }
 }
