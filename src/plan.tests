@@ -1,0 +1,60 @@
+import ./helpers { cap_of, daily, place_in, utc }
+
+const now = utc("2027-01-06 03:00")
+
+fn text(id: Str, expires: Str) -> Message { Message { id, channel: :text, expires: utc(expires) } }
+
+// Plans for a customer in London, whose hours are 09:00 to 20:00.
+fn outcomes(caps: [Cap], messages: [Message], past: [Contact] = []) -> List<(Text, Outcome)> {
+  calendar = Calendar.new([place_in("Europe/London", [daily("09:00", "20:00")])])
+  plan(calendar, caps, past, messages, now).map(decision => (decision.message.id, decision.outcome))
+}
+
+fn scheduled(at: Str) -> Outcome { :scheduled(utc(at)) }
+
+test "a message waits for the morning, and until it's ready" {
+  later = Message { ..text("b", "2027-02-01 00:00"), not_before: utc("2027-01-08 12:34") }
+  expect outcomes([], [text("a", "2027-02-01 00:00"), later])
+    == [("a", scheduled("2027-01-06 09:00")), ("b", scheduled("2027-01-08 12:34"))]
+}
+
+test "a message can't go at the moment it expires" {
+  expect outcomes([], [text("a", "2027-01-06 09:00")])[0].1 is :refused
+  expect outcomes([], [text("a", "2027-01-06 09:01")]) == [("a", scheduled("2027-01-06 09:00"))]
+}
+
+test "priority goes first, then the sooner expiry, then the order given" {
+  expect outcomes(
+    [cap_of("daily", 1, 24h)],
+    [
+      text("z", "2027-02-01 00:00"),
+      text("a", "2027-02-01 00:00"),
+      text("soon", "2027-01-20 00:00"),
+      Message { ..text("urgent", "2027-03-01 00:00"), priority: 1 },
+    ],
+  )
+    == [
+      ("urgent", scheduled("2027-01-06 09:00")),
+      ("soon", scheduled("2027-01-07 09:00")),
+      ("z", scheduled("2027-01-08 09:00")),
+      ("a", scheduled("2027-01-09 09:00")),
+    ]
+}
+
+test "a cap that frees up at night waits for the morning" {
+  past = [Contact { channel: :phone, at: utc("2027-01-05 22:00") }]
+  expect outcomes([cap_of("daily", 1, 24h)], [text("a", "2027-02-01 00:00")], past)
+    == [("a", scheduled("2027-01-07 09:00"))]
+}
+
+test "a message goes ahead of a later one only if it leaves that one within the cap" {
+  urgent = Message {
+    ..text("urgent", "2027-02-01 00:00"),
+    priority: 1,
+    not_before: utc("2027-01-07 09:00"),
+  }
+
+  messages = [urgent, text("a", "2027-02-01 00:00")]
+  expect outcomes([cap_of("daily", 1, 24h)], messages)[1] == ("a", scheduled("2027-01-06 09:00"))
+  expect outcomes([cap_of("longer", 1, 25h)], messages)[1] == ("a", scheduled("2027-01-08 10:00"))
+}

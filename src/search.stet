@@ -1,0 +1,52 @@
+// Finds the first time that both the calendar and the caps permit.
+import ./calendar { Calendar, is_open }
+import ./caps { Tally }
+import ./channel { Channel }
+import ./place { Place }
+
+pub spec fn is_permitted(places: [Place], tallies: [Tally], channel: Channel, at: Moment) -> Bool {
+  is_open(places, channel, at) and every tally in tallies { tally.has_room(channel, at) }
+}
+
+// Searches from `from` up to, but not including, `until`.
+pub fn first_permitted(
+  calendar: Calendar,
+  tallies: [Tally],
+  channel: Channel,
+  from: Moment,
+  until: Moment,
+) -> Moment? {
+  claim if result is some(at) {
+    from <= at < until and is_permitted(calendar.places, tallies, channel, at)
+  }
+
+  claim every t: Moment {
+    if from <= t < (result else until) { not is_permitted(calendar.places, tallies, channel, t) }
+  }
+
+  // Each rule in turn moves the time on to the next that it allows, until none of them moves it.
+  var at = from
+  loop {
+    invariant from <= at
+    invariant every t: Moment {
+      if from <= t < at { not is_permitted(calendar.places, tallies, channel, t) }
+    }
+
+    open = try calendar.first_open(channel, at, until)
+    at = open
+    for index, tally in tallies {
+      invariant open <= at < until
+      invariant if at == open {
+        every done in tallies[..index] { done.has_room(channel, open) }
+      }
+
+      invariant every t: Moment {
+        if from <= t < at { not is_permitted(calendar.places, tallies, channel, t) }
+      }
+
+      at = try tally.first_room(channel, at, until)
+    }
+
+    if at == open { return at }
+  }
+}
