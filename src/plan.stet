@@ -5,6 +5,7 @@ import ./caps { Cap, Contact }
 import ./channel { Channel }
 import ./ledger { Ledger }
 import ./place { Place }
+import ./refusal { Rule, blocking_rule }
 import ./search
 
 pub data Message {
@@ -17,7 +18,7 @@ pub data Message {
 
 pub Message is Json
 
-pub type Outcome = scheduled(at: Moment) | refused
+pub type Outcome = scheduled(at: Moment) | refused(Rule)
 
 pub data Decision { message: Message, outcome: Outcome }
 
@@ -77,10 +78,14 @@ fn decide(calendar: Calendar, ledger: Ledger, message: Message, now: Moment) -> 
   )
 
   ready = max(now, message.not_before else now)
-  match search.first_permitted(calendar, ledger.tallies, message.channel, ready, message.expires) {
-    some(at) => :scheduled(at)
-    none => :refused
+  channel = message.channel
+  if search.first_permitted(calendar, ledger.tallies, channel, ready, message.expires) is some(at) {
+    return :scheduled(at)
   }
+
+  rule = blocking_rule(calendar, ledger.tallies, channel, ready, message.expires)
+    else panic("a message with no permitted time is blocked by some rule")
+  :refused(rule)
 }
 
 // The past contacts, and one more for each message that's scheduled.
@@ -130,6 +135,6 @@ pub spec fn is_right(
     :scheduled(at) => may_send(message, places, caps, contacts, now, at) and every t: Moment {
       if t < at { not may_send(message, places, caps, contacts, now, t) }
     }
-    :refused => every t: Moment { not may_send(message, places, caps, contacts, now, t) }
+    :refused(_) => every t: Moment { not may_send(message, places, caps, contacts, now, t) }
   }
 }

@@ -19,7 +19,7 @@ test "a message waits for the morning, and until it's ready" {
 }
 
 test "a message can't go at the moment it expires" {
-  expect outcomes([], [text("a", "2027-01-06 09:00")])[0].1 is :refused
+  expect outcomes([], [text("a", "2027-01-06 09:00")])[0].1 is :refused(:quiet_hours(_))
   expect outcomes([], [text("a", "2027-01-06 09:01")]) == [("a", scheduled("2027-01-06 09:00"))]
 }
 
