@@ -13,12 +13,24 @@ pub data Message {
   channel: Channel,
   priority: Int = 0,  // A higher number chooses its time first.
   not_before: Moment? = none,
-  expires: Moment,  // It has to go before this.
+  expires: Moment,       // It has to go before this.
+  digest: Text? = none,  // Messages on one channel that have the same name here can go as one.
 }
 
 pub Message is Json
 
-pub type Outcome = scheduled(at: Moment) | refused(Rule)
+pub type Outcome =
+  | scheduled(at: Moment)
+  | merged(at: Moment, into: Text)  // It goes in one contact with the scheduled message of this id.
+  | refused(Rule)
+
+// When the message reaches the customer, or none if it was refused.
+pub fn Outcome.time(self) -> Moment? {
+  match self {
+    :scheduled(at) | :merged(at, _) => at
+    :refused(_) => none
+  }
+}
 
 pub data Decision { message: Message, outcome: Outcome }
 
@@ -41,8 +53,11 @@ pub fn plan(
 
   // Each decision is right, given the past contacts and the decisions ahead of it.
   claim every i, decision in result {
-    is_right(decision, calendar.places, caps, contacts_after(past, result[..i]), now)
+    is_right(decision, calendar.places, caps, contacts_after(past, result[..i]), result[..i], now)
   }
+
+  // Whatever goes out, alone or in a digest, is fresh and goes at a time that's open everywhere.
+  claim every decision in result { is_polite(decision, calendar.places, now) }
 
   // No window is over its cap, unless the past contacts put it there and nothing was added.
   claim every cap in caps { is_kept(cap, past, contacts_after(past, result)) }
@@ -55,12 +70,21 @@ pub fn plan(
     invariant decisions.map(decision => decision.message) == queue[..index]
     invariant ledger.caps == caps and ledger.contacts == contacts_after(past, decisions)
     invariant every i, decision in decisions {
-      is_right(decision, calendar.places, caps, contacts_after(past, decisions[..i]), now)
+      is_right(
+        decision,
+        calendar.places,
+        caps,
+        contacts_after(past, decisions[..i]),
+        decisions[..i],
+        now,
+      )
     }
+
+    invariant every decision in decisions { is_polite(decision, calendar.places, now) }
 
     invariant every cap in caps { is_kept(cap, past, ledger.contacts) }
 
-    decision = Decision { message, outcome: decide(calendar, ledger, message, now) }
+    decision = Decision { message, outcome: decide(calendar, ledger, decisions, message, now) }
     if decision.outcome is :scheduled(at) { ledger.add(Contact { channel: message.channel, at }) }
     decisions.push(decision)
   }
@@ -68,24 +92,70 @@ pub fn plan(
   decisions
 }
 
-fn decide(calendar: Calendar, ledger: Ledger, message: Message, now: Moment) -> Outcome {
+fn decide(
+  calendar: Calendar,
+  ledger: Ledger,
+  ahead: [Decision],
+  message: Message,
+  now: Moment,
+) -> Outcome {
   claim is_right(
     Decision { message, outcome: result },
     calendar.places,
     ledger.caps,
     ledger.contacts,
+    ahead,
     now,
   )
 
-  ready = max(now, message.not_before else now)
   channel = message.channel
-  if search.first_permitted(calendar, ledger.tallies, channel, ready, message.expires) is some(at) {
+  ready = max(now, message.not_before else now)
+  digest = first_digest(ahead, message, ready)
+
+  // A message goes alone only if that's sooner than its digest.
+  until = digest?.at else message.expires
+  if search.first_permitted(calendar, ledger.tallies, channel, ready, until) is some(at) {
     return :scheduled(at)
   }
+
+  if digest is some(found) { return :merged(found.at, found.lead) }
 
   rule = blocking_rule(calendar, ledger.tallies, channel, ready, message.expires)
     else panic("a message with no permitted time is blocked by some rule")
   :refused(rule)
+}
+
+// `lead` is the id of the scheduled message that the others go with.
+data Digest { at: Moment, lead: Text }
+
+// Returns the soonest contact that's already planned and that the message can share.
+fn first_digest(ahead: [Decision], message: Message, ready: Moment) -> Digest? {
+  claim if result is some(digest) {
+    ready <= digest.at < message.expires and any lead in ahead {
+      lead.message.id == digest.lead and can_carry(lead, message, digest.at)
+    }
+  }
+
+  claim every lead in ahead {
+    every t: Moment {
+      if ready <= t < (result?.at else message.expires) { not can_carry(lead, message, t) }
+    }
+  }
+
+  if message.digest is none { return none }
+
+  var first: Digest? = none
+  for lead in ahead {
+    :scheduled(at) = lead.outcome else continue
+    is_sooner = ready <= at < (first?.at else message.expires)
+    if is_sooner
+        and lead.message.channel == message.channel
+        and lead.message.digest == message.digest {
+      first = Digest { at, lead: lead.message.id }
+    }
+  }
+
+  first
 }
 
 // The past contacts, and one more for each message that's scheduled.
@@ -123,18 +193,44 @@ pub spec fn may_send(
     and every cap in caps { cap.has_room(contacts, message.channel, at) }
 }
 
+// Whether `lead` is a contact at `at` that the message could share.
+pub spec fn can_carry(lead: Decision, message: Message, at: Moment) -> Bool {
+  lead.outcome == :scheduled(at)
+    and lead.message.channel == message.channel
+    and message.digest is not none
+    and lead.message.digest == message.digest
+}
+
+pub spec fn may_join(message: Message, ahead: [Decision], now: Moment, at: Moment) -> Bool {
+  is_fresh(message, now, at) and any lead in ahead { can_carry(lead, message, at) }
+}
+
+// A message goes at the first time that it may, in a digest if there's one at that time.
 pub spec fn is_right(
   decision: Decision,
   places: [Place],
   caps: [Cap],
   contacts: [Contact],
+  ahead: [Decision],
   now: Moment,
 ) -> Bool {
   message = decision.message
-  match decision.outcome {
-    :scheduled(at) => may_send(message, places, caps, contacts, now, at) and every t: Moment {
-      if t < at { not may_send(message, places, caps, contacts, now, t) }
-    }
-    :refused(_) => every t: Moment { not may_send(message, places, caps, contacts, now, t) }
+  is_allowed = match decision.outcome {
+    :scheduled(at) =>
+      may_send(message, places, caps, contacts, now, at) and not may_join(message, ahead, now, at)
+    :merged(at, into) => is_fresh(message, now, at)
+      and any lead in ahead { lead.message.id == into and can_carry(lead, message, at) }
+    :refused(_) => true
   }
+
+  is_allowed and every t: Moment {
+    if t < (decision.outcome.time() else message.expires) {
+      not may_send(message, places, caps, contacts, now, t) and not may_join(message, ahead, now, t)
+    }
+  }
+}
+
+pub spec fn is_polite(decision: Decision, places: [Place], now: Moment) -> Bool {
+  at = decision.outcome.time() else return true
+  is_fresh(decision.message, now, at) and is_open(places, decision.message.channel, at)
 }

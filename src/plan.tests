@@ -58,3 +58,39 @@ test "a message goes ahead of a later one only if it leaves that one within the 
   expect outcomes([cap_of("daily", 1, 24h)], messages)[1] == ("a", scheduled("2027-01-06 09:00"))
   expect outcomes([cap_of("longer", 1, 25h)], messages)[1] == ("a", scheduled("2027-01-08 10:00"))
 }
+
+fn bill(id: Str) -> Message { Message { ..text(id, "2027-02-01 00:00"), digest: "bills" } }
+
+test "a digest counts as one contact" {
+  expect outcomes([cap_of("daily", 2, 24h)], [bill("a"), bill("b"), text("c", "2027-02-01 00:00")])
+    == [
+      ("a", scheduled("2027-01-06 09:00")),
+      ("b", :merged(utc("2027-01-06 09:00"), "a")),
+      ("c", scheduled("2027-01-06 09:00")),
+    ]
+}
+
+test "only the same digest name on the same channel merges" {
+  other = each(
+    Message { ..bill("b"), channel: :email },
+    Message { ..bill("b"), digest: "visits" },
+    Message { ..bill("b"), digest: none },
+  )
+  expect outcomes([], [bill("a"), other])[1] == ("b", scheduled("2027-01-06 09:00"))
+}
+
+test "a message waits for a digest only if it can't go sooner" {
+  messages = [Message { ..bill("a"), not_before: utc("2027-01-08 09:00") }, bill("b")]
+  expect outcomes([], messages)[1] == ("b", scheduled("2027-01-06 09:00"))
+  expect outcomes([cap_of("weekly", 1, 168h)], messages)[1]
+    == ("b", :merged(utc("2027-01-08 09:00"), "a"))
+}
+
+test "a message doesn't join a digest that goes before it's ready or once it has expired" {
+  weekly = [cap_of("weekly", 1, 168h)]
+  lead = Message { ..bill("a"), priority: 1, not_before: utc("2027-01-08 09:00") }
+  late = Message { ..bill("b"), not_before: utc("2027-01-08 09:01") }
+  stale = Message { ..bill("b"), expires: utc("2027-01-08 09:00") }
+  expect outcomes(weekly, [lead, late])[1] == ("b", scheduled("2027-01-15 09:00"))
+  expect outcomes(weekly, [lead, stale])[1].1 is :refused(:cap(_))
+}
