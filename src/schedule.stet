@@ -1,0 +1,114 @@
+// The library's entry point, which plans a whole batch of customers.
+import json { Json }
+import tzdata
+import ./calendar { Calendar, Places }
+import ./caps { Cap, Contact }
+import ./place { Place }
+import ./plan { Decision, Message }
+import ./region { Region }
+
+// `region` is the name of one of the request's regions, and `zone` is an IANA name.
+pub data PlaceName { region: Text, zone: Text }
+
+pub type PlaceNames = List<PlaceName> where not it.is_empty(), "must name a place"
+
+pub data Customer {
+  id: Text,
+  places: PlaceNames,  // Everywhere that the customer might be.
+  past: List<Contact> = [],
+  messages: List<Message> = [],
+}
+
+pub data Request {
+  now: Moment,
+  regions: List<Region>,
+  caps: List<Cap> = [],
+  customers: List<Customer>,
+}
+
+pub Request is Json
+
+pub data CustomerPlan { customer: Text, decisions: List<Decision> }
+
+// Repeats are refused because a customer who's listed twice would get each cap twice, a message
+// would go twice, and a name wouldn't say which rule is meant.
+pub type InvalidRequest =
+  | repeated_region(name: Text)
+  | repeated_cap(name: Text)
+  | repeated_customer(id: Text)
+  | repeated_message(customer: Text, id: Text)
+  | unknown_region(name: Text)
+  | unknown_zone(name: Text)
+
+pub InvalidRequest is Shown {
+  fn text(self) -> Text {
+    match self {
+      :repeated_region(name) => "region {json.quote(name)} is listed twice"
+      :repeated_cap(name) => "cap {json.quote(name)} is listed twice"
+      :repeated_customer(id) => "customer {json.quote(id)} is listed twice"
+      :repeated_message(customer, id) =>
+        "message {json.quote(id)} is listed twice for customer {json.quote(customer)}"
+      :unknown_region(name) => "unknown region {json.quote(name)}"
+      :unknown_zone(name) => "unknown time zone {json.quote(name)}"
+    }
+  }
+}
+
+// Returns a plan for each customer, in the request's order, or fails with an InvalidRequest.
+pub fn schedule(request: Request) -> List<CustomerPlan> uses nothing {
+  refuse_repeats(request)
+
+  var plans = List<CustomerPlan>()
+  for customer in request.customers {
+    calendar = Calendar.new(look_up(request.regions, customer.places))
+    decisions = plan.plan(calendar, request.caps, customer.past, customer.messages, request.now)
+    plans.push(CustomerPlan { customer: customer.id, decisions })
+  }
+
+  plans
+}
+
+fn look_up(regions: [Region], names: PlaceNames) -> Places {
+  names.map(name => Place {
+    region: regions.first_where(region => region.name == name.region)
+      else fail InvalidRequest.unknown_region(name.region),
+    zone: tzdata.load(name.zone) else fail InvalidRequest.unknown_zone(name.zone),
+  })
+}
+
+fn refuse_repeats(request: Request) {
+  if first_repeat(request.regions.map(region => region.name)) is some(name) {
+    fail InvalidRequest.repeated_region(name)
+  }
+
+  if first_repeat(request.caps.map(cap => cap.name)) is some(name) {
+    fail InvalidRequest.repeated_cap(name)
+  }
+
+  if first_repeat(request.customers.map(customer => customer.id)) is some(id) {
+    fail InvalidRequest.repeated_customer(id)
+  }
+
+  for customer in request.customers {
+    if first_repeat(customer.messages.map(message => message.id)) is some(id) {
+      fail InvalidRequest.repeated_message(customer.id, id)
+    }
+  }
+}
+
+fn first_repeat(names: [Text]) -> Text? {
+  claim (result is none) == every i in 0..names.size {
+    every j in 0..i { names[j] != names[i] }
+  }
+
+  var seen = Set<Text>()
+  for index, name in names {
+    invariant every other in seen { names[..index].has(other) }
+    invariant every other in names[..index] { seen.has(other) }
+
+    if seen.has(name) { return name }
+    seen.add(name)
+  }
+
+  none
+}
