@@ -1,8 +1,8 @@
 import ./helpers { daily, holiday, place_in, utc }
-import ./region { Holiday }
+import ./region { Holiday, Hours }
 
 fn first_text(zones: [Str], from: Str, until: Str, after: Str) -> Moment? {
-  calendar = Calendar.new(zones.map(zone => place_in(zone, [daily(from, until)])))
+  var calendar = Calendar.new(zones.map(zone => place_in(zone, [daily(from, until)])))
   calendar.first_in_hours(:text, utc(after), utc(after) + 365 * 24h)
 }
 
@@ -40,7 +40,7 @@ test "hours in a repeated hour come twice" {
 
 test "a holiday in either place closes its own local day" {
   all_day = daily("00:00", "24:00")
-  calendar = Calendar.new([
+  var calendar = Calendar.new([
     place_in("America/New_York", [all_day], [holiday("second", "2027-01-12")]),
     place_in("Asia/Tokyo", [all_day], [holiday("first", "2027-01-12")]),
   ])
@@ -51,9 +51,21 @@ test "a holiday in either place closes its own local day" {
 
 test "a holiday may close only some channels, and may last 25 hours" {
   no_calls = Holiday { ..holiday("no calls", "2027-11-07"), channels: [:phone] }
-  calendar = Calendar.new([place_in("America/New_York", [daily("00:00", "24:00")], [no_calls])])
+  var calendar = Calendar.new([place_in("America/New_York", [daily("00:00", "24:00")], [no_calls])])
   midnight = utc("2027-11-07 04:00")
   expect calendar.first_open(:email, midnight, midnight + 48h) == midnight
   expect calendar.first_open(:phone, midnight, midnight + 48h) == midnight + 25h
   expect calendar.first_open(:phone, midnight, midnight + 25h) is none
+}
+
+test "a remembered wait hides no hours before or after it, or on another channel" {
+  hours = [daily("09:00", "14:00"), Hours { ..daily("00:00", "24:00"), channels: [:email] }]
+  var calendar =
+    Calendar.new([place_in("America/New_York", hours), place_in("Europe/London", hours)])
+  summer = utc("2027-06-01 00:00")
+  until = utc("2028-01-01 00:00")
+  expect calendar.first_in_hours(:text, summer, summer + 240h) is none
+  expect calendar.first_in_hours(:text, summer + 24h, until) == utc("2027-10-31 13:00")
+  expect calendar.first_in_hours(:text, utc("2027-03-20 00:00"), until) == utc("2027-03-20 13:00")
+  expect calendar.first_in_hours(:email, summer, until) == summer
 }

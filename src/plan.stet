@@ -41,12 +41,14 @@ fn goes_ahead(a: Message, b: Message) -> Bool {
 
 // Returns the decisions in the order that they were made, which is the order of `goes_ahead`.
 pub fn plan(
-  calendar: Calendar,
+  edit calendar: Calendar,
   caps: [Cap],
   past: [Contact],
   messages: [Message],
   now: Moment,
 ) -> List<Decision> {
+  claim identical(calendar.places, old calendar.places)
+
   // Each message is decided exactly once, and never after one of lower priority.
   claim is_permutation(result.map(decision => decision.message), messages)
   claim every i in 1..result.size { result[i - 1].message.priority >= result[i].message.priority }
@@ -84,7 +86,7 @@ pub fn plan(
 
     invariant every cap in caps { is_kept(cap, past, ledger.contacts) }
 
-    decision = Decision { message, outcome: decide(calendar, ledger, decisions, message, now) }
+    decision = Decision { message, outcome: decide(edit calendar, ledger, decisions, message, now) }
     if decision.outcome is :scheduled(at) { ledger.add(Contact { channel: message.channel, at }) }
     decisions.push(decision)
   }
@@ -93,12 +95,13 @@ pub fn plan(
 }
 
 fn decide(
-  calendar: Calendar,
+  edit calendar: Calendar,
   ledger: Ledger,
   ahead: [Decision],
   message: Message,
   now: Moment,
 ) -> Outcome {
+  claim identical(calendar.places, old calendar.places)
   claim is_right(
     Decision { message, outcome: result },
     calendar.places,
@@ -114,13 +117,13 @@ fn decide(
 
   // A message goes alone only if that's sooner than its digest.
   until = digest?.at else message.expires
-  if search.first_permitted(calendar, ledger.tallies, channel, ready, until) is some(at) {
+  if search.first_permitted(edit calendar, ledger.tallies, channel, ready, until) is some(at) {
     return :scheduled(at)
   }
 
   if digest is some(found) { return :merged(found.at, found.lead) }
 
-  rule = blocking_rule(calendar, ledger.tallies, channel, ready, message.expires)
+  rule = blocking_rule(edit calendar, ledger.tallies, channel, ready, message.expires)
     else panic("a message with no permitted time is blocked by some rule")
   :refused(rule)
 }

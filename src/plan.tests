@@ -6,8 +6,9 @@ fn text(id: Str, expires: Str) -> Message { Message { id, channel: :text, expire
 
 // Plans for a customer in London, whose hours are 09:00 to 20:00.
 fn outcomes(caps: [Cap], messages: [Message], past: [Contact] = []) -> List<(Text, Outcome)> {
-  calendar = Calendar.new([place_in("Europe/London", [daily("09:00", "20:00")])])
-  plan(calendar, caps, past, messages, now).map(decision => (decision.message.id, decision.outcome))
+  var calendar = Calendar.new([place_in("Europe/London", [daily("09:00", "20:00")])])
+  plan(edit calendar, caps, past, messages, now)
+    .map(decision => (decision.message.id, decision.outcome))
 }
 
 fn scheduled(at: Str) -> Outcome { :scheduled(utc(at)) }

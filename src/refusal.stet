@@ -22,12 +22,13 @@ pub Rule is Json { tag = :member("rule") }
 // Applies the rules in the order of `Rule`'s cases, and returns the one that takes away the last
 // time from `from` up to `until`. Returns none if some time is left.
 pub fn blocking_rule(
-  calendar: Calendar,
+  edit calendar: Calendar,
   tallies: [Tally],
   channel: Channel,
   from: Moment,
   until: Moment,
 ) -> Rule? {
+  claim identical(calendar.places, old calendar.places)
   claim if result is none {
     any t: Moment {
       from <= t < until and search.is_permitted(calendar.places, tallies, channel, t)
@@ -36,10 +37,8 @@ pub fn blocking_rule(
 
   if from >= until { return :expired }
 
-  for place in calendar.places {
-    if Calendar.new([place]).first_in_hours(channel, from, until) is none {
-      return :quiet_hours(QuietPlace { region: place.region.name, zone: place.zone.name() })
-    }
+  if calendar.quiet_place(channel, from, until) is some(place) {
+    return :quiet_hours(QuietPlace { region: place.region.name, zone: place.zone.name() })
   }
 
   in_hours = calendar.first_in_hours(channel, from, until) else return :no_shared_hours
@@ -47,7 +46,7 @@ pub fn blocking_rule(
     else return :holiday(try closed_day(calendar, channel, in_hours))
 
   for index, tally in tallies {
-    if search.first_permitted(calendar, tallies[..index + 1], channel, open, until) is none {
+    if search.first_permitted(edit calendar, tallies[..index + 1], channel, open, until) is none {
       return :cap(FullCap { name: tally.cap.name })
     }
   }
@@ -56,6 +55,8 @@ pub fn blocking_rule(
 }
 
 fn closed_day(calendar: Calendar, channel: Channel, at: Moment) -> ClosedDay? {
+  claim (result is none) == every place in calendar.places { not place.is_holiday(channel, at) }
+
   for place in calendar.places {
     if place.region.holiday_on(channel, place.wall_time(at).day) is some(holiday) {
       return ClosedDay { region: place.region.name, name: holiday.name, date: holiday.date }

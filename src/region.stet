@@ -61,6 +61,10 @@ pub spec fn Region.is_in_hours(self, channel: Channel, wall: WallTime) -> Bool {
   }
 }
 
+pub fn Region.has_hours(self, channel: Channel) -> Bool {
+  @hours.any(hours => hours.channels.has(channel))
+}
+
 // Returns how long it is until the hours next begin or the day ends, or 0s if they have begun.
 pub fn Region.quiet_left_today(self, channel: Channel, wall: WallTime) -> Duration {
   claim 0s <= result <= 24h - wall.since_midnight

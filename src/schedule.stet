@@ -58,10 +58,15 @@ pub InvalidRequest is Shown {
 pub fn schedule(request: Request) -> List<CustomerPlan> uses nothing {
   refuse_repeats(request)
 
-  var plans = List<CustomerPlan>()
+  // Customers in the same places share a calendar, and so share what its searches have found.
+  var calendars = Map<PlaceNames, Calendar>(), plans = List<CustomerPlan>()
   for customer in request.customers {
-    calendar = Calendar.new(look_up(request.regions, customer.places))
-    decisions = plan.plan(calendar, request.caps, customer.past, customer.messages, request.now)
+    edit calendar = calendars.get_or_insert_by(
+      customer.places,
+      () => Calendar.new(look_up(request.regions, customer.places)),
+    )
+    decisions =
+      plan.plan(edit calendar, request.caps, customer.past, customer.messages, request.now)
     plans.push(CustomerPlan { customer: customer.id, decisions })
   }
 

@@ -10,12 +10,13 @@ pub spec fn is_permitted(places: [Place], tallies: [Tally], channel: Channel, at
 
 // Searches from `from` up to, but not including, `until`.
 pub fn first_permitted(
-  calendar: Calendar,
+  edit calendar: Calendar,
   tallies: [Tally],
   channel: Channel,
   from: Moment,
   until: Moment,
 ) -> Moment? {
+  claim identical(calendar.places, old calendar.places)
   claim if result is some(at) {
     from <= at < until and is_permitted(calendar.places, tallies, channel, at)
   }
