@@ -48,21 +48,7 @@ pub fn plan(
   now: Moment,
 ) -> List<Decision> {
   claim identical(calendar.places, old calendar.places)
-
-  // Each message is decided exactly once, and never after one of lower priority.
-  claim is_permutation(result.map(decision => decision.message), messages)
-  claim every i in 1..result.size { result[i - 1].message.priority >= result[i].message.priority }
-
-  // Each decision is right, given the past contacts and the decisions ahead of it.
-  claim every i, decision in result {
-    is_right(decision, calendar.places, caps, contacts_after(past, result[..i]), result[..i], now)
-  }
-
-  // Whatever goes out, alone or in a digest, is fresh and goes at a time that's open everywhere.
-  claim every decision in result { is_polite(decision, calendar.places, now) }
-
-  // No window is over its cap, unless the past contacts put it there and nothing was added.
-  claim every cap in caps { is_kept(cap, past, contacts_after(past, result)) }
+  claim is_right_plan(result, calendar.places, caps, past, messages, now)
 
   var queue = copy messages
   queue.sort_with(goes_ahead)
@@ -161,6 +147,31 @@ fn first_digest(ahead: [Decision], message: Message, ready: Moment) -> Digest? {
   first
 }
 
+// What a plan promises. The rest of this file is the terms that it uses, and never runs.
+pub spec fn is_right_plan(
+  decisions: [Decision],
+  places: [Place],
+  caps: [Cap],
+  past: [Contact],
+  messages: [Message],
+  now: Moment,
+) -> Bool {
+  decides_each_once = is_permutation(decisions.map(decision => decision.message), messages)
+  is_in_priority_order = every i in 1..decisions.size {
+    decisions[i - 1].message.priority >= decisions[i].message.priority
+  }
+
+  each_is_right = every i, decision in decisions {
+    is_right(decision, places, caps, contacts_after(past, decisions[..i]), decisions[..i], now)
+  }
+
+  // These two are about the harm to a customer, whatever way the times were chosen.
+  wakes_nobody = every decision in decisions { is_polite(decision, places, now) }
+  pesters_nobody = every cap in caps { is_kept(cap, past, contacts_after(past, decisions)) }
+
+  decides_each_once and is_in_priority_order and each_is_right and wakes_nobody and pesters_nobody
+}
+
 // The past contacts, and one more for each message that's scheduled.
 pub spec fn contacts_after(past: [Contact], decisions: [Decision]) -> [Contact] {
   last = decisions.last() else return past
@@ -172,6 +183,7 @@ pub spec fn contacts_after(past: [Contact], decisions: [Decision]) -> [Contact] 
   }
 }
 
+// No window is over the cap, unless the past contacts put it there and nothing was added.
 pub spec fn is_kept(cap: Cap, past: [Contact], contacts: [Contact]) -> Bool {
   every start: Moment {
     cap.load(contacts, start) <= max(cap.limit, cap.load(past, start))
@@ -233,6 +245,7 @@ pub spec fn is_right(
   }
 }
 
+// Whatever goes out, alone or in a digest, is fresh and goes at a time that's open everywhere.
 pub spec fn is_polite(decision: Decision, places: [Place], now: Moment) -> Bool {
   at = decision.outcome.time() else return true
   is_fresh(decision.message, now, at) and is_open(places, decision.message.channel, at)

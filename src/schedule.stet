@@ -56,11 +56,20 @@ pub InvalidRequest is Shown {
 
 // Returns a plan for each customer, in the request's order, or fails with an InvalidRequest.
 pub fn schedule(request: Request) -> List<CustomerPlan> uses nothing {
+  claim if succeeds {
+    result.size == request.customers.size
+      and every i, planned in result { serves(planned, request, request.customers[i]) }
+  }
+
   refuse_repeats(request)
 
   // Customers in the same places share a calendar, and so share what its searches have found.
   var calendars = Map<PlaceNames, Calendar>(), plans = List<CustomerPlan>()
-  for customer in request.customers {
+  for index, customer in request.customers {
+    invariant every names, known in calendars { are_named(known.places, request.regions, names) }
+    invariant plans.size == index
+    invariant every i, planned in plans { serves(planned, request, request.customers[i]) }
+
     edit calendar = calendars.get_or_insert_by(
       customer.places,
       () => Calendar.new(look_up(request.regions, customer.places)),
@@ -73,7 +82,28 @@ pub fn schedule(request: Request) -> List<CustomerPlan> uses nothing {
   plans
 }
 
+// Whether this is a right plan for the customer, in the places that the request names for them.
+pub spec fn serves(planned: CustomerPlan, request: Request, customer: Customer) -> Bool {
+  planned.customer == customer.id and any places: Places {
+    are_named(places, request.regions, customer.places)
+      and plan.is_right_plan(
+        planned.decisions, places, request.caps, customer.past, customer.messages, request.now,
+      )
+  }
+}
+
+pub spec fn are_named(places: [Place], regions: [Region], names: [PlaceName]) -> Bool {
+  places.size == names.size and every i, place in places {
+    regions.has(place.region)
+      and place.region.name == names[i].region
+      and tzdata.load(names[i].zone) is some(zone)
+      and identical(place.zone, zone)
+  }
+}
+
 fn look_up(regions: [Region], names: PlaceNames) -> Places {
+  claim if succeeds { are_named(result, regions, names) }
+
   names.map(name => Place {
     region: regions.first_where(region => region.name == name.region)
       else fail InvalidRequest.unknown_region(name.region),
