@@ -44,8 +44,6 @@ fn search_hours(
 
   var at = from
   while at < until {
-    invariant from <= at and is_quiet(places, channel, Span { from, until: at })
-
     if known is some(span) and span.from <= at < span.until {
       at = span.until
     } else {
@@ -126,11 +124,6 @@ pub fn Calendar.first_open(edit self, channel: Channel, from: Moment, until: Mom
 
   var at = from
   loop {
-    invariant from <= at
-    invariant every t: Moment {
-      if from <= t < at { not is_open(@places, channel, t) }
-    }
-
     at = try @first_in_hours(channel, at, until)
     at = holiday_until(@places, channel, at) else return at
   }

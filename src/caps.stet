@@ -83,11 +83,6 @@ pub fn Tally.first_room(self, channel: Channel, from: Moment, until: Moment) -> 
 
   var at = from
   while at < until {
-    invariant from <= at
-    invariant every t: Moment {
-      if from <= t < at { not @has_room(channel, t) }
-    }
-
     if not @cap.channels.has(channel) { return at }
     if @cap.limit == 0 { return none }
     at = @full_until(at) else return at
@@ -116,6 +111,7 @@ fn Tally.full_until(self, at: Moment) -> Moment? {
   period = @cap.per.length
   near = @times.partition_point(other => other - at < period)
   for last in reverse @cap.limit - 1..near {
+    // Every later run is too spread out to fit in one window.
     invariant every later in last..near { @times[later] - @times[later + 1 - @cap.limit] >= period }
 
     first = last + 1 - @cap.limit

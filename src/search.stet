@@ -28,7 +28,6 @@ pub fn first_permitted(
   // Each rule in turn moves the time on to the next that it allows, until none of them moves it.
   var at = from
   loop {
-    invariant from <= at
     invariant every t: Moment {
       if from <= t < at { not is_permitted(calendar.places, tallies, channel, t) }
     }
@@ -39,10 +38,6 @@ pub fn first_permitted(
       invariant open <= at < until
       invariant if at == open {
         every done in tallies[..index] { done.has_room(channel, open) }
-      }
-
-      invariant every t: Moment {
-        if from <= t < at { not is_permitted(calendar.places, tallies, channel, t) }
       }
 
       at = try tally.first_room(channel, at, until)

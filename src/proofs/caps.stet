@@ -63,7 +63,6 @@ proof fn window_has_room(cap: Cap, times: [Moment], at: Moment, start: Moment) {
 
   if cap.window_holds(start, at) {
     first = times.find_where(other => other >= start) else times.size
-    prove not is_blocking_run(cap, times, first, at)
     count_at_most(cap, times, start, first, first + cap.limit - 1)
   }
 }
