@@ -8,6 +8,8 @@ import ./place { Place }
 import ./refusal { Rule, blocking_rule }
 import ./search
 
+part promises
+
 pub data Message {
   id: Text,
   channel: Channel,
@@ -145,108 +147,4 @@ fn first_digest(ahead: [Decision], message: Message, ready: Moment) -> Digest? {
   }
 
   first
-}
-
-// What a plan promises. The rest of this file is the terms that it uses, and never runs.
-pub spec fn is_right_plan(
-  decisions: [Decision],
-  places: [Place],
-  caps: [Cap],
-  past: [Contact],
-  messages: [Message],
-  now: Moment,
-) -> Bool {
-  decides_each_once = is_permutation(decisions.map(decision => decision.message), messages)
-  is_in_priority_order = every i in 1..decisions.size {
-    decisions[i - 1].message.priority >= decisions[i].message.priority
-  }
-
-  each_is_right = every i, decision in decisions {
-    is_right(decision, places, caps, contacts_after(past, decisions[..i]), decisions[..i], now)
-  }
-
-  // These two are about the harm to a customer, whatever way the times were chosen.
-  wakes_nobody = every decision in decisions { is_polite(decision, places, now) }
-  pesters_nobody = every cap in caps { is_kept(cap, past, contacts_after(past, decisions)) }
-
-  decides_each_once and is_in_priority_order and each_is_right and wakes_nobody and pesters_nobody
-}
-
-// The past contacts, and one more for each message that's scheduled.
-pub spec fn contacts_after(past: [Contact], decisions: [Decision]) -> [Contact] {
-  last = decisions.last() else return past
-  before = contacts_after(past, decisions[..decisions.size - 1])
-  if last.outcome is :scheduled(at) {
-    before + [Contact { channel: last.message.channel, at }]
-  } else {
-    before
-  }
-}
-
-// No window is over the cap, unless the past contacts put it there and nothing was added.
-pub spec fn is_kept(cap: Cap, past: [Contact], contacts: [Contact]) -> Bool {
-  every start: Moment {
-    cap.load(contacts, start) <= max(cap.limit, cap.load(past, start))
-  }
-}
-
-pub spec fn is_fresh(message: Message, now: Moment, at: Moment) -> Bool {
-  now <= at and (message.not_before else at) <= at and at < message.expires
-}
-
-// Whether the message could go at `at` as a contact of its own.
-pub spec fn may_send(
-  message: Message,
-  places: [Place],
-  caps: [Cap],
-  contacts: [Contact],
-  now: Moment,
-  at: Moment,
-) -> Bool {
-  is_fresh(message, now, at)
-    and is_open(places, message.channel, at)
-    and every cap in caps { cap.has_room(contacts, message.channel, at) }
-}
-
-// Whether `lead` is a contact at `at` that the message could share.
-pub spec fn can_carry(lead: Decision, message: Message, at: Moment) -> Bool {
-  lead.outcome == :scheduled(at)
-    and lead.message.channel == message.channel
-    and message.digest is not none
-    and lead.message.digest == message.digest
-}
-
-pub spec fn may_join(message: Message, ahead: [Decision], now: Moment, at: Moment) -> Bool {
-  is_fresh(message, now, at) and any lead in ahead { can_carry(lead, message, at) }
-}
-
-// A message goes at the first time that it may, in a digest if there's one at that time.
-pub spec fn is_right(
-  decision: Decision,
-  places: [Place],
-  caps: [Cap],
-  contacts: [Contact],
-  ahead: [Decision],
-  now: Moment,
-) -> Bool {
-  message = decision.message
-  is_allowed = match decision.outcome {
-    :scheduled(at) =>
-      may_send(message, places, caps, contacts, now, at) and not may_join(message, ahead, now, at)
-    :merged(at, into) => is_fresh(message, now, at)
-      and any lead in ahead { lead.message.id == into and can_carry(lead, message, at) }
-    :refused(_) => true
-  }
-
-  is_allowed and every t: Moment {
-    if t < (decision.outcome.time() else message.expires) {
-      not may_send(message, places, caps, contacts, now, t) and not may_join(message, ahead, now, t)
-    }
-  }
-}
-
-// Whatever goes out, alone or in a digest, is fresh and goes at a time that's open everywhere.
-pub spec fn is_polite(decision: Decision, places: [Place], now: Moment) -> Bool {
-  at = decision.outcome.time() else return true
-  is_fresh(decision.message, now, at) and is_open(places, decision.message.channel, at)
 }
