@@ -59,3 +59,26 @@ test "a damaged request is refused or scheduled, without a panic" (position: u16
   if new_byte is some(byte) { input[index] = byte } else { input.truncate(index) }
   _ = schedule.schedule(json.decode_strict<Request>(input)) catch _ { return }
 }
+
+test "each kind of refusal is printed with its details" with scenarios {
+  request = `{"now":"2027-01-18T12:00:00Z",`
+    + `"regions":[{"name":"r","hours":[{"from":"09:00","until":"17:00"}],`
+    + `"holidays":[{"name":"rest","date":"2027-01-18"}]}],"customers":[`
+    + `{"id":"a","places":[{"region":"r","zone":"America/New_York"}],"messages":[`
+    + `{"id":"1","channel":"text","expires":"2027-01-18T12:00:00Z"},`
+    + `{"id":"2","channel":"text","expires":"2027-01-18T09:00:00-05:00"},`
+    + `{"id":"3","channel":"text","expires":"2027-01-19T00:00:00Z"}]},`
+    + `{"id":"b","places":[{"region":"r","zone":"UTC"},{"region":"r","zone":"Asia/Tokyo"}],`
+    + `"messages":[{"id":"4","channel":"text","expires":"2027-02-01T00:00:00Z"}]}]}`
+  with_tool(() => {
+    expect run_command("", input: request).stdout
+        .lines()
+        .map(line => line.cut_text(`"blocked_by":`).1 else "")
+      == [
+        `{"rule":"expired"}}`,
+        `{"rule":"quiet_hours","region":"r","zone":"America/New_York"}}`,
+        `{"rule":"holiday","region":"r","name":"rest","date":"2027-01-18"}}`,
+        `{"rule":"no_shared_hours"}}`,
+      ]
+  })
+}

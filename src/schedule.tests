@@ -1,4 +1,5 @@
 import ./helpers { cap_of, daily, utc }
+import ./refusal { FullCap }
 
 const now = utc("2027-01-06 03:00")
 
@@ -61,4 +62,34 @@ test "repeats are refused" {
   expect schedule(request_for([
     Customer { ..ann, messages: ann.messages + ann.messages },
   ])) fails :repeated_message("ann", "bill")
+}
+
+test "the first and last days of the calendar" {
+  (date, zone, expected) = each(
+    ("0000-01-01", "Etc/GMT+12", "0000-01-01 00:00"),
+    ("9999-12-31", "America/New_York", "9999-12-31 00:00"),
+    ("9999-12-31", "Europe/London", "9999-12-31 08:00"),
+  )
+  message = Message { id: "bill", channel: :text, expires: utc("9999-12-31 23:59") }
+  customer = Customer { ..customer_in("ann", "early", zone), messages: [message] }
+  plans = schedule(Request { ..request_for([customer]), now: utc("{date} 00:00") })
+  expect plans[0].decisions[0].outcome == :scheduled(utc(expected))
+}
+
+test "the largest priorities, limits and periods" {
+  low = Message {
+    id: "low",
+    channel: :text,
+    priority: Int.min_value(),
+    expires: utc("9999-12-31 23:59"),
+  }
+
+  high = Message { ..low, id: "high", priority: Int.max_value() }
+  customer = Customer { ..customer_in("ann", "early", "UTC"), messages: [low, high] }
+  caps = [cap_of("plenty", 1 << 56, 24h), cap_of("once ever", 1, Duration.from_ms(Int.max_value()))]
+  decisions = schedule(Request { ..request_for([customer]), caps })[0].decisions
+  expect decisions == [
+    Decision { message: high, outcome: :scheduled(utc("2027-01-06 08:00")) },
+    Decision { message: low, outcome: :refused(:cap(FullCap { name: "once ever" })) },
+  ]
 }
