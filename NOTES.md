@@ -19,3 +19,20 @@
    refused only if they leave none.
 6. A digest really goes out, and holds only messages for one customer, channel and digest name.
 7. A refusal names the rule that blocked the message.
+
+## Other rules
+- Hours, cap windows and a message's life include their start and leave out their end. So under a cap
+  of one per 24h, two contacts may be exactly 24 hours apart.
+- Hours can't wrap past midnight. Write them as two entries.
+- Hours follow the wall clock. Those that a clock change skips are lost, and those that it repeats
+  come twice. A cap's period is elapsed time, in which a day is always 24 hours.
+- A holiday closes the whole local day of its one date, and doesn't recur.
+- A cap counts its channels together. A limit of 0 bans them.
+- Only a cap spaces messages out. Without one, several can be scheduled for the same moment.
+- A past contact may be dated after `now`, for a send that's already booked. It counts against the
+  caps, but no message merges into it.
+- A digest has no size limit. A message never moves one that was decided ahead of it.
+- A contact takes no time, so a call may be scheduled just before the hours end.
+- One mistake makes the whole request invalid: an unknown field, region or zone, a customer with no
+  places, an empty list of channels or days, or a repeated region name, cap name, customer id or, for
+  one customer, message id.
