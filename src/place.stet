@@ -1,4 +1,5 @@
 // A region's rules, read by the clocks of one time zone.
+import time
 import zone { Zone }
 import ./channel { Channel }
 import ./region { Region, WallTime }
@@ -8,6 +9,9 @@ pub data Place { region: Region, zone: Zone }
 const micros_per_day = 86_400_000_000
 
 pub fn Place.wall_time(self, at: Moment) -> WallTime {
+  claim result.day * 24 * 60 * 60 * 1_000_000 + result.since_midnight.micros()
+    == at.micros() + @zone.offset_at(at).seconds * 1_000_000
+
   local = at.micros() + @zone.offset_at(at).seconds * 1_000_000
   WallTime {
     day: local.floor_div(micros_per_day),
@@ -54,4 +58,27 @@ pub fn Place.holiday_until(self, channel: Channel, at: Moment) -> Moment? {
   wall = @wall_time(at)
   if @region.holiday_on(channel, wall.day) is none { return none }
   @advance(at, 24h - wall.since_midnight)
+}
+
+// Whether both UTC and the place's clocks show a year from 0 to 9999, as a time.Date has to.
+pub spec fn Place.has_date(self, at: Moment) -> Bool {
+  time.min_millis <= at.ms() <= time.max_millis
+    and time.min_millis <= at.ms() + @zone.offset_at(at).seconds * 1000 <= time.max_millis
+}
+
+// The claims and the code both read the clock by `wall_time` and `weekday_of`, so a slip there
+// would fool both. This says what their terms mean by the zone library's own date and time.
+pub proof fn follows_the_local_clock(place: Place, channel: Channel, at: Moment) {
+  require place.has_date(at)
+
+  spec local = place.zone.to_local(at)
+  claim place.is_in_hours(channel, at) == any hours in place.region.hours {
+    hours.channels.has(channel)
+      and hours.days.any(day => day.number() == local.date.weekday())
+      and hours.from.minutes <= local.time.hour * 60 + local.time.minute < hours.until.minutes
+  }
+
+  claim place.is_holiday(channel, at) == any holiday in place.region.holidays {
+    holiday.channels.has(channel) and holiday.date == local.date
+  }
 }

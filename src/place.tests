@@ -23,3 +23,17 @@ test "a wait stops at a clock change" {
   expect place.quiet_until(:text, utc("2027-03-28 00:30")) == utc("2027-03-28 01:00")
   expect place.quiet_until(:text, utc("2027-03-28 01:00")) == utc("2027-03-28 08:00")
 }
+
+// Kathmandu is 5:45 ahead, Chatham 13:45 in its summer, and Monrovia was 0:44:30 behind until 1972.
+test "hours begin and end to the microsecond in zones with odd offsets" {
+  (zone_name, opens) = each(
+    ("Asia/Kathmandu", utc("2027-01-06 03:22")),
+    ("Pacific/Chatham", utc("2027-01-05 19:22")),
+    ("Africa/Monrovia", utc("1969-12-30 09:51") + 30s),
+  )
+  place = place_in(zone_name, [daily("09:07", "09:08")])
+  expect place.quiet_until(:text, opens - 1us) == opens
+  expect place.quiet_until(:text, opens) is none
+  expect place.quiet_until(:text, opens + 1m - 1us) is none
+  expect place.quiet_until(:text, opens + 1m) is not none
+}

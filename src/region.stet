@@ -28,7 +28,11 @@ pub ClockTime is FromText {
   }
 }
 
-pub fn ClockTime.since_midnight(self) -> Duration { @minutes * 1m }
+pub fn ClockTime.since_midnight(self) -> Duration {
+  claim result.micros() == @minutes * 60 * 1_000_000
+
+  @minutes * 1m
+}
 
 // Allows contact from `from` up to, but not at, `until`. Hours can't wrap around midnight, or quiet
 // hours that were entered by mistake (21:00 to 08:00) would allow the whole night.
@@ -50,8 +54,28 @@ pub Region is Json
 // What a wall clock shows. `day` counts from 1 January 1970.
 pub data WallTime { day: Int, since_midnight: Duration } where 0s <= since_midnight < 24h
 
-// Day 0 was a Thursday.
-fn weekday_of(day: Int) -> Weekday { Weekday.all[(day.floor_mod(7) + 3) % 7] }
+// The number that time.Date gives this day. It goes by name, so that the order of Weekday's cases
+// isn't taken on trust.
+pub spec fn Weekday.number(self) -> Int {
+  match self {
+    :mon => 1
+    :tue => 2
+    :wed => 3
+    :thu => 4
+    :fri => 5
+    :sat => 6
+    :sun => 7
+  }
+}
+
+fn weekday_of(day: Int) -> Weekday {
+  claim every date: time.Date {
+    if date.day_number() == day { result.number() == date.weekday() }
+  }
+
+  // Day 0 was a Thursday.
+  Weekday.all[(day.floor_mod(7) + 3) % 7]
+}
 
 pub spec fn Region.is_in_hours(self, channel: Channel, wall: WallTime) -> Bool {
   any hours in @hours {
