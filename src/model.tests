@@ -1,8 +1,9 @@
-// Compares the library with a slow model that tries every half hour, and calls none of its code.
-// Every time, length and zone offset here is a multiple of half an hour, so the model is exact.
+// Compares the library with a slow model that calls none of its code. The model tries every half
+// hour, and each moment in between at which a rule could stop blocking.
 import random { Rng }
 import time
 import tzdata
+import zone { LocalTime }
 import ./caps { Cap, Contact, Period }
 import ./channel { Channel }
 import ./helpers { utc }
@@ -13,13 +14,15 @@ import ./region { ClockTime, Holiday, Hours, Region, Weekday }
 import ./schedule { Customer, CustomerPlan, PlaceName, Request }
 
 const step = 30m
+const steps_tried = 300  // Every random message has expired by then.
+const day_names: [Str; 7] = ["mon", "tue", "wed", "thu", "fri", "sat", "sun"]
 
 fn is_awake(place: Place, channel: Channel, at: Moment) -> Bool {
   wall = place.zone.to_local(at)
   minutes = wall.time.hour * 60 + wall.time.minute
   place.region.hours.any(
     hours => hours.channels.has(channel)
-      and hours.days.any(day => Int(day) + 1 == wall.date.weekday())
+      and hours.days.any(day => day.name == day_names[wall.date.weekday() - 1])
       and hours.from.minutes <= minutes < hours.until.minutes
   )
 }
@@ -34,8 +37,11 @@ fn holidays_at(places: [Place], channel: Channel, at: Moment) -> List<ClosedDay>
 
 fn overflows(cap: Cap, contacts: [Contact], channel: Channel, at: Moment) -> Bool {
   if not cap.channels.has(channel) { return false }
-  for back in 0..cap.per.length / step {
-    start = at - back * step
+
+  // A window loses nothing by sliding on to its first contact, so the fullest is among these.
+  starts = List.filled_by(cap.per.length / step + 1, back => at - back * step)
+    + contacts.map(contact => contact.at)
+  for start in starts.filter(start => start <= at < start + cap.per.length) {
     held = contacts.count(
       contact => cap.channels.has(contact.channel) and start <= contact.at < start + cap.per.length
     )
@@ -79,6 +85,51 @@ fn alone(
   :scheduled(left[0])
 }
 
+// The moments around this week at which a place's day or hours begin, or its clocks change.
+fn openings(place: Place, now: Moment) -> List<Moment> {
+  var moments = List<Moment>()
+  if place.zone.next_change(now) is some(change) { moments.push(change) }
+  for days in -1..9 {
+    for minutes in place.region.hours.map(hours => hours.from.minutes) + [0] {
+      wall = LocalTime {
+        date: time.date(now + days * 24h),
+        time: time.TimeOfDay.from_ms_since_midnight(minutes * 60_000),
+      }
+
+      match place.zone.to_moment(wall) {
+        :unique(at) => moments.push(at)
+        :ambiguous(first, second) => moments.extend([first, second])
+        :skipped(_, _) => {}
+      }
+    }
+  }
+
+  moments
+}
+
+// The moments to try for a message, in order. A planned contact's own time is there for a digest.
+fn times_to_try(
+  request: Request,
+  places: [Place],
+  contacts: [Contact],
+  message: Message,
+) -> List<Moment> {
+  var times = List.filled_by(steps_tried, n => request.now + n * step)
+  if message.not_before is some(at) { times.push(at) }
+  for place in places { times.extend(openings(place, request.now)) }
+  for contact in contacts {
+    times.push(contact.at)
+    for cap in request.caps { times.push(contact.at + cap.per.length) }
+  }
+
+  times.retain(
+    at => at >= request.now and at >= (message.not_before else at) and at < message.expires
+  )
+  times.sort()
+  times.dedup()
+  times
+}
+
 fn model(request: Request, customer: Customer) -> CustomerPlan {
   places = customer.places.map(name => Place {
     region: request.regions.filter(region => region.name == name.region)[0],
@@ -87,9 +138,7 @@ fn model(request: Request, customer: Customer) -> CustomerPlan {
 
   var contacts = copy customer.past, decisions = List<Decision>()
   for message in customer.messages.sorted_by(message => (-message.priority, message.expires)) {
-    fresh = List
-      .filled_by(300, n => request.now + n * step)
-      .filter(at => at >= (message.not_before else at) and at < message.expires)
+    fresh = times_to_try(request, places, contacts, message)
     var outcome = alone(places, request.caps, contacts, message.channel, fresh)
     for at in fresh {
       lead = decisions.first_where(
@@ -120,20 +169,39 @@ const dates: List<Text> = [
   "2027-03-12", "2027-03-26", "2027-04-02", "2027-10-01", "2027-11-05", "2011-12-28", "1969-12-30",
 ]
 
+// Kathmandu and Chatham are off by a quarter hour, and Monrovia was off by 44.5 minutes.
+const odd_zones: List<Text> = [
+  "Asia/Kathmandu", "Pacific/Chatham", "Africa/Monrovia", "America/St_Johns",
+]
+
+// Each is a day or two before the clocks change in Kathmandu, Chatham or Monrovia.
+const odd_dates: List<Text> = ["1985-12-30", "2027-09-24", "1972-01-05"]
+
+// With only half hours, times often tie. With odd ones, they often just miss.
+type Grain = half_hours | odd
+
+// Returns something to add to a half hour: minutes, seconds, a fraction, or the least either way.
+fn nudge(edit rng: Rng, grain: Grain) -> Duration {
+  if grain == :half_hours { return 0s }
+  unit = pick(edit rng, [1m, 1s, 1ms, 1us])
+  if rng.chance(0.5) { rng.below(step / unit) * unit } else { rng.between(-1, 1) * unit }
+}
+
 fn pick<T: Copy>(edit rng: Rng, items: [T]) -> T { items[rng.below(items.size)] }
 
 fn some_of<T: Copy>(edit rng: Rng, items: [T]) -> List<T> {
   rng.sample(items, if rng.chance(0.5) { items.size } else { rng.below(items.size) + 1 })
 }
 
-fn random_region(edit rng: Rng, name: Str, now: Moment) -> Region {
+fn random_region(edit rng: Rng, name: Str, now: Moment, grain: Grain) -> Region {
   hours = List.filled_by(1 + rng.below(4), _ => {
     from = rng.below(30)
+    (late, early) = if grain == :odd { (rng.below(15), rng.below(15)) } else { (0, 0) }
     Hours {
       channels: some_of(edit rng, Channel.all),
       days: some_of(edit rng, Weekday.all),
-      from: ClockTime { minutes: 30 * from },
-      until: ClockTime { minutes: 30 * min(from + 1 + rng.below(40), 48) },
+      from: ClockTime { minutes: 30 * from + late },
+      until: ClockTime { minutes: 30 * min(from + 1 + rng.below(40), 48) - early },
     }
   })
 
@@ -146,42 +214,53 @@ fn random_region(edit rng: Rng, name: Str, now: Moment) -> Region {
   Region { name, hours, holidays }
 }
 
-fn random_customer(edit rng: Rng, id: Str, places: [PlaceName], now: Moment) -> Customer {
+fn random_customer(
+  edit rng: Rng,
+  id: Str,
+  places: [PlaceName],
+  now: Moment,
+  grain: Grain,
+) -> Customer {
   Customer {
     id,
     places: some_of(edit rng, places),
     past: List.filled_by(rng.below(6), _ => Contact {
       channel: pick(edit rng, Channel.all),
-      at: now + (rng.below(200) - 100) * step,
+      at: now + (rng.below(200) - 100) * step + nudge(edit rng, grain),
     }),
     messages: List.filled_by(rng.below(12), n => Message {
       id: "message {n}",
       channel: pick(edit rng, Channel.all),
       priority: rng.below(3) - 1,
-      not_before: if rng.chance(0.5) { now + (rng.below(120) - 20) * step } else { none },
-      expires: now + (rng.below(40) - 1) * 7 * step,
+      not_before: if rng.chance(0.5) {
+        now + (rng.below(120) - 20) * step + nudge(edit rng, grain)
+      } else {
+        none
+      },
+      expires: now + (rng.below(40) - 1) * 7 * step + nudge(edit rng, grain),
       digest: if rng.chance(0.7) { pick(edit rng, ["a", "a", "b"]) } else { none },
     }),
   }
 }
 
-fn random_request(seed: Int) -> Request {
+fn random_request(seed: Int, grain: Grain) -> Request {
   var rng = random.new(seed)
-  now = utc("{pick(edit rng, dates)} 00:00") + rng.below(48) * step
-  regions = ["north", "south"].map(name => random_region(edit rng, name, now))
+  date = pick(edit rng, if grain == :odd { dates + odd_dates } else { dates })
+  now = utc("{date} 00:00") + rng.below(48) * step + nudge(edit rng, grain)
+  regions = ["north", "south"].map(name => random_region(edit rng, name, now, grain))
   caps = List.filled_by(rng.below(4), n => Cap {
     name: "cap {n}",
     limit: pick(edit rng, [0, 1, 1, 1, 1, 2, 2, 2, 3, 4]),
-    per: Period { length: (1 + rng.below(100)) * step },
+    per: Period { length: (1 + rng.below(100)) * step + nudge(edit rng, grain) },
     channels: some_of(edit rng, Channel.all),
   })
 
   places = List.filled_by(1 + rng.below(3), _ => PlaceName {
     region: pick(edit rng, regions).name,
-    zone: pick(edit rng, zones),
+    zone: pick(edit rng, if grain == :odd { zones + odd_zones } else { zones }),
   })
 
-  customers = ["ann", "bob", "cy"].map(id => random_customer(edit rng, id, places, now))
+  customers = ["ann", "bob", "cy"].map(id => random_customer(edit rng, id, places, now, grain))
   Request { now, regions, caps, customers }
 }
 
@@ -197,15 +276,23 @@ fn kind_of(outcome: Outcome) -> Str {
   }
 }
 
-test "the library agrees with the model" (seed: Int) {
-  request = random_request(seed)
+fn expect_agreement(request: Request) {
   expect schedule.schedule(request) == request.customers.map(customer => model(request, customer))
 }
 
+test "the library agrees with the model on half hours" (seed: Int) {
+  expect_agreement(random_request(seed, :half_hours))
+}
+
+test "the library agrees with the model on odd times and zones" (seed: Int) {
+  expect_agreement(random_request(seed, :odd))
+}
+
 test "the random requests often reach every kind of outcome" {
+  grain = each(Grain.all)
   var counts = Map<Text, Int>()
   for seed in 0..100 {
-    for planned in schedule.schedule(random_request(seed)) {
+    for planned in schedule.schedule(random_request(seed, grain)) {
       for decision in planned.decisions { counts.increment(kind_of(decision.outcome)) }
     }
   }
