@@ -41,6 +41,20 @@ fn goes_ahead(a: Message, b: Message) -> Bool {
   a.priority > b.priority or (a.priority == b.priority and a.expires < b.expires)
 }
 
+fn in_turn_order(messages: [Message]) -> List<Message> {
+  claim is_permutation(result, messages) and is_in_order(result, messages)
+
+  var queue = copy messages
+  queue.sort_with(goes_ahead)
+  prove every j, later in queue {
+    every i in 0..j { is_rightly_ahead(queue[i], later, messages) }
+  } by {
+    tied_items_kept_order(queue, messages, i, j, goes_ahead)
+  }
+
+  queue
+}
+
 // Returns the decisions in the order that they were made, which is the order of `goes_ahead`.
 pub fn plan(
   edit calendar: Calendar,
@@ -52,9 +66,7 @@ pub fn plan(
   claim identical(calendar.places, old calendar.places)
   claim is_right_plan(result, calendar.places, caps, past, messages, now)
 
-  var queue = copy messages
-  queue.sort_with(goes_ahead)
-
+  queue = in_turn_order(messages)
   var ledger = Ledger.new(caps, past), decisions = List<Decision>()
   for index, message in queue {
     invariant decisions.map(decision => decision.message) == queue[..index]

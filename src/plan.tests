@@ -95,3 +95,11 @@ test "a message doesn't join a digest that goes before it's ready or once it has
   expect outcomes(weekly, [lead, late])[1] == ("b", scheduled("2027-01-15 09:00"))
   expect outcomes(weekly, [lead, stale])[1].1 is :refused(:cap(_))
 }
+
+// A list this long is sorted another way than a short one.
+test "the last slots go to the first given of many equal messages" {
+  messages = List.filled_by(100, n => text("{99 - n}", "2027-01-07 00:00"))
+  decided = outcomes([cap_of("daily", 30, 24h)], messages)
+  expect decided.map(((id, _)) => id) == messages.map(message => message.id)
+  for turn, (_, outcome) in decided { expect (outcome is :scheduled(_)) == (turn < 30) }
+}

@@ -9,11 +9,8 @@ pub spec fn is_right_plan(
   messages: [Message],
   now: Moment,
 ) -> Bool {
-  decides_each_once = is_permutation(decisions.map(decision => decision.message), messages)
-  is_in_priority_order = every i in 1..decisions.size {
-    decisions[i - 1].message.priority >= decisions[i].message.priority
-  }
-
+  decided = decisions.map(decision => decision.message)
+  decides_each_once = is_permutation(decided, messages)
   each_is_right = every i, decision in decisions {
     is_right(decision, places, caps, contacts_after(past, decisions[..i]), decisions[..i], now)
   }
@@ -22,7 +19,24 @@ pub spec fn is_right_plan(
   wakes_nobody = every decision in decisions { is_polite(decision, places, now) }
   pesters_nobody = every cap in caps { is_kept(cap, past, contacts_after(past, decisions)) }
 
-  decides_each_once and is_in_priority_order and each_is_right and wakes_nobody and pesters_nobody
+  decides_each_once
+    and is_in_order(decided, messages)
+    and each_is_right
+    and wakes_nobody
+    and pesters_nobody
+}
+
+// Messages take their turns by higher priority, then sooner expiry, then the order given.
+pub spec fn is_in_order(turns: [Message], given: [Message]) -> Bool {
+  every j, later in turns {
+    every i in 0..j { is_rightly_ahead(turns[i], later, given) }
+  }
+}
+
+pub spec fn is_rightly_ahead(first: Message, later: Message, given: [Message]) -> Bool {
+  if first.priority != later.priority { return first.priority > later.priority }
+  if first.expires != later.expires { return first.expires < later.expires }
+  appears_before(given, first, later)
 }
 
 // The past contacts, and one more for each message that's scheduled.
