@@ -7,6 +7,8 @@ import ./place { Place }
 import ./plan { Decision, Message }
 import ./region { Region }
 
+part validity
+
 // `region` is the name of one of the request's regions, and `zone` is an IANA name.
 pub data PlaceName { region: Text, zone: Text }
 
@@ -56,9 +58,19 @@ pub InvalidRequest is Shown {
 
 // Returns a plan for each customer, in the request's order, or fails with an InvalidRequest.
 pub fn schedule(request: Request) -> List<CustomerPlan> uses nothing {
+  claim succeeds == is_valid(request)
+  claim if fails mistake { has_mistake(request, mistake) }
   claim if succeeds {
     result.size == request.customers.size
       and every i, planned in result { serves(planned, request, request.customers[i]) }
+  }
+
+  // Each plan is right by itself, so a second plan for a customer would double their caps, and a
+  // second decision for an id would send that message twice.
+  claim if succeeds {
+    result.all_distinct(planned => planned.customer) and every planned in result {
+      planned.decisions.all_distinct(decision => decision.message.id)
+    }
   }
 
   refuse_repeats(request)
@@ -67,6 +79,7 @@ pub fn schedule(request: Request) -> List<CustomerPlan> uses nothing {
   var calendars = Map<PlaceNames, Calendar>(), plans = List<CustomerPlan>()
   for index, customer in request.customers {
     invariant every names, known in calendars { are_named(known.places, request.regions, names) }
+    invariant every done in request.customers[..index] { are_known(request.regions, done.places) }
     invariant plans.size == index
     invariant every i, planned in plans { serves(planned, request, request.customers[i]) }
 
@@ -102,7 +115,9 @@ pub spec fn are_named(places: [Place], regions: [Region], names: [PlaceName]) ->
 }
 
 fn look_up(regions: [Region], names: PlaceNames) -> Places {
+  claim succeeds == are_known(regions, names)
   claim if succeeds { are_named(result, regions, names) }
+  claim if fails mistake { has_unknown(regions, names, mistake) }
 
   names.map(name => Place {
     region: regions.first_where(region => region.name == name.region)
@@ -112,6 +127,9 @@ fn look_up(regions: [Region], names: PlaceNames) -> Places {
 }
 
 fn refuse_repeats(request: Request) {
+  claim succeeds == has_no_repeats(request)
+  claim if fails mistake { has_mistake(request, mistake) }
+
   if first_repeat(request.regions.map(region => region.name)) is some(name) {
     fail InvalidRequest.repeated_region(name)
   }
@@ -135,6 +153,8 @@ fn first_repeat(names: [Text]) -> Text? {
   claim (result is none) == every i in 0..names.size {
     every j in 0..i { names[j] != names[i] }
   }
+
+  claim if result is some(name) { is_repeated(names, name) }
 
   var seen = Set<Text>()
   for index, name in names {

@@ -64,6 +64,27 @@ test "repeats are refused" {
   ])) fails :repeated_message("ann", "bill")
 }
 
+test "a mistake is found in a later customer, even one with no messages" {
+  ann = customer_in("ann", "early", "UTC")
+  bob = customer_in("bob", "early", "UTC")
+  lost = Customer {
+    ..bob,
+    places: bob.places + [PlaceName { region: "late", zone: "" }],
+    messages: [],
+  }
+
+  expect schedule(request_for([ann, lost])) fails :unknown_zone("")
+  again = Customer { ..ann, messages: [] }
+  expect schedule(request_for([ann, bob, again])) fails :repeated_customer("ann")
+}
+
+test "each mistake is put in words" {
+  expect InvalidRequest.repeated_region("US").text() == `region "US" is listed twice`
+  expect InvalidRequest.repeated_cap("daily").text() == `cap "daily" is listed twice`
+  expect InvalidRequest.repeated_customer("ann").text() == `customer "ann" is listed twice`
+  expect InvalidRequest.unknown_region("mars").text() == `unknown region "mars"`
+}
+
 test "the first and last days of the calendar" {
   (date, zone, expected) = each(
     ("0000-01-01", "Etc/GMT+12", "0000-01-01 00:00"),
