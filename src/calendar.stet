@@ -99,8 +99,21 @@ pub fn Calendar.first_in_hours(
   found
 }
 
+// Whether the place, taken by itself, has some allowed hours in this time.
+pub spec fn wakes(place: Place, channel: Channel, from: Moment, until: Moment) -> Bool {
+  any t: Moment { from <= t < until and place.is_in_hours(channel, t) }
+}
+
 // Returns the first place that, even by itself, has no allowed hours in this time.
 pub fn Calendar.quiet_place(self, channel: Channel, from: Moment, until: Moment) -> read Place? {
+  claim if result is some(place) {
+    @places.has(place) and not wakes(place, channel, from, until)
+  }
+
+  claim if result is none {
+    every place in @places { wakes(place, channel, from, until) }
+  }
+
   for index, place in @places {
     if search_hours(@places[index..index + 1], channel, from, until, known: none) is none {
       return place

@@ -5,7 +5,7 @@ import ./caps { Cap, Contact }
 import ./channel { Channel }
 import ./ledger { Ledger }
 import ./place { Place }
-import ./refusal { Rule, blocking_rule }
+import ./refusal { Rule, blocking_rule, is_to_blame }
 import ./search
 
 part promises
@@ -123,7 +123,7 @@ fn decide(
 
   if digest is some(found) { return :merged(found.at, found.lead) }
 
-  rule = blocking_rule(edit calendar, ledger.tallies, channel, ready, message.expires)
+  rule = blocking_rule(edit calendar, ledger, channel, ready, message.expires)
     else panic("a message with no permitted time is blocked by some rule")
   :refused(rule)
 }

@@ -87,7 +87,8 @@ pub spec fn may_join(message: Message, ahead: [Decision], now: Moment, at: Momen
   is_fresh(message, now, at) and any lead in ahead { can_carry(lead, message, at) }
 }
 
-// A message goes at the first time that it may, in a digest if there's one at that time.
+// A message goes at the first time that it may, in a digest if there's one at that time. If
+// there's no such time, it's refused with the rule that's to blame.
 pub spec fn is_right(
   decision: Decision,
   places: [Place],
@@ -102,7 +103,10 @@ pub spec fn is_right(
       may_send(message, places, caps, contacts, now, at) and not may_join(message, ahead, now, at)
     :merged(at, into) => is_fresh(message, now, at)
       and any lead in ahead { lead.message.id == into and can_carry(lead, message, at) }
-    :refused(_) => true
+    :refused(rule) => {
+      ready = max(now, message.not_before else now)
+      is_to_blame(rule, places, caps, contacts, message.channel, ready, message.expires)
+    }
   }
 
   is_allowed and every t: Moment {

@@ -1,10 +1,14 @@
 // Says which rule left a message no time to go.
 import json { Json }
 import time
-import ./calendar { Calendar }
-import ./caps { Tally }
+import ./calendar { Calendar, is_in_hours, is_open, wakes }
+import ./caps { Cap, Contact }
 import ./channel { Channel }
+import ./ledger { Ledger }
+import ./place { Place }
 import ./search
+
+part blame
 
 pub type Rule =
   | expired                  // It had expired by the time it was ready.
@@ -23,7 +27,7 @@ pub Rule is Json { tag = :member("rule") }
 // time from `from` up to `until`. Returns none if some time is left.
 pub fn blocking_rule(
   edit calendar: Calendar,
-  tallies: [Tally],
+  ledger: Ledger,
   channel: Channel,
   from: Moment,
   until: Moment,
@@ -31,8 +35,12 @@ pub fn blocking_rule(
   claim identical(calendar.places, old calendar.places)
   claim if result is none {
     any t: Moment {
-      from <= t < until and search.is_permitted(calendar.places, tallies, channel, t)
+      from <= t < until and search.is_permitted(calendar.places, ledger.tallies, channel, t)
     }
+  }
+
+  claim if result is some(rule) {
+    is_to_blame(rule, calendar.places, ledger.caps, ledger.contacts, channel, from, until)
   }
 
   if from >= until { return :expired }
@@ -45,8 +53,22 @@ pub fn blocking_rule(
   open = calendar.first_open(channel, in_hours, until)
     else return :holiday(try closed_day(calendar, channel, in_hours))
 
-  for index, tally in tallies {
-    if search.first_permitted(edit calendar, tallies[..index + 1], channel, open, until) is none {
+  for index, tally in ledger.tallies {
+    invariant leaves_time(
+      calendar.places,
+      ledger.caps[..index],
+      ledger.contacts,
+      channel,
+      from,
+      until,
+    )
+
+    so_far = ledger.tallies[..index + 1]
+    if search.first_permitted(edit calendar, so_far, channel, open, until) is none {
+      // This names the cap for `is_to_blame`, which otherwise takes a long search.
+      prove takes_last_time(
+        index, calendar.places, ledger.caps, ledger.contacts, channel, from, until,
+      )
       return :cap(FullCap { name: tally.cap.name })
     }
   }
@@ -56,6 +78,7 @@ pub fn blocking_rule(
 
 fn closed_day(calendar: Calendar, channel: Channel, at: Moment) -> ClosedDay? {
   claim (result is none) == every place in calendar.places { not place.is_holiday(channel, at) }
+  claim if result is some(day) { closes(day, calendar.places, channel, at) }
 
   for place in calendar.places {
     if place.region.holiday_on(channel, place.wall_time(at).day) is some(holiday) {

@@ -9,9 +9,9 @@ fn office(zone: Str) -> Place { place_in(zone, [daily("09:00", "17:00")]) }
 
 // The customer was last called an hour ago.
 fn rule_for(places: [Place], lasts: Duration, caps: [Cap] = []) -> Rule? {
-  tallies = caps.map(cap => Tally.new(cap, [Contact { channel: :phone, at: now - 1h }]))
+  ledger = Ledger.new(caps, [Contact { channel: :phone, at: now - 1h }])
   var calendar = Calendar.new(places)
-  blocking_rule(edit calendar, tallies, :text, now, now + lasts)
+  blocking_rule(edit calendar, ledger, :text, now, now + lasts)
 }
 
 test "nothing blocks a message that has a time" { expect rule_for([office("UTC")], 7h) is none }

@@ -119,6 +119,9 @@ pub spec fn Region.is_holiday(self, channel: Channel, day: Int) -> Bool {
 
 pub fn Region.holiday_on(self, channel: Channel, day: Int) -> read Holiday? {
   claim (result is not none) == @is_holiday(channel, day)
+  claim if result is some(found) {
+    @holidays.has(found) and found.date.day_number() == day and found.channels.has(channel)
+  }
 
   @holidays.first_where(
     holiday => holiday.date.day_number() == day and holiday.channels.has(channel)
