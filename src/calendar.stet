@@ -137,6 +137,8 @@ pub fn Calendar.first_open(edit self, channel: Channel, from: Moment, until: Mom
 
   var at = from
   loop {
+    decreases max((until - at).micros(), 0)
+
     at = try @first_in_hours(channel, at, until)
     at = holiday_until(@places, channel, at) else return at
   }
@@ -149,6 +151,9 @@ fn holiday_until(places: [Place], channel: Channel, at: Moment) -> Moment? {
       if at <= t < end { not is_open(places, channel, t) }
     }
   }
+
+  // A search always moves on, unless no moment is later.
+  claim if result is some(end) { at < end or at + 1us == at }
 
   for place in places {
     if place.holiday_until(channel, at) is some(end) { return end }

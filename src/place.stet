@@ -55,6 +55,9 @@ pub fn Place.holiday_until(self, channel: Channel, at: Moment) -> Moment? {
     }
   }
 
+  // A search always moves on, unless no moment is later.
+  claim if result is some(end) { at < end or at + 1us == at }
+
   wall = @wall_time(at)
   if @region.holiday_on(channel, wall.day) is none { return none }
   @advance(at, 24h - wall.since_midnight)

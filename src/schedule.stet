@@ -58,6 +58,8 @@ pub InvalidRequest is Shown {
 
 // Returns a plan for each customer, in the request's order, or fails with an InvalidRequest.
 pub fn schedule(request: Request) -> List<CustomerPlan> uses nothing {
+  claim terminates
+  claim never panics
   claim succeeds == is_valid(request)
   claim if fails mistake { has_mistake(request, mistake) }
   claim if succeeds {

@@ -28,6 +28,7 @@ pub fn first_permitted(
   // Each rule in turn moves the time on to the next that it allows, until none of them moves it.
   var at = from
   loop {
+    decreases max((until - at).micros(), 0)
     invariant every t: Moment {
       if from <= t < at { not is_permitted(calendar.places, tallies, channel, t) }
     }
