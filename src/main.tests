@@ -1,5 +1,10 @@
 // These tests run the real main on a simulated machine.
+import json { Json }
+import time
 import server/scenarios { CommandResult, run_command, start_command }
+import ./model { random_request }
+import ./plan { Outcome }
+import ./refusal { Rule }
 
 const demo_bytes: [u8] = embed "../demo/request.json"
 const demo_plan: [u8] = embed "../demo/plan.jsonl"
@@ -80,5 +85,83 @@ test "each kind of refusal is printed with its details" with scenarios {
         `{"rule":"holiday","region":"r","name":"rest","date":"2027-01-18"}}`,
         `{"rule":"no_shared_hours"}}`,
       ]
+  })
+}
+
+// Runs a request for three texts that are ready at 12:00 and this fraction, under a cap of one per
+// `per`. The first two share a digest. Returns the times that are printed.
+fn printed_times(fraction: Str, per: Str) -> List<Text> {
+  text = `"channel":"text","not_before":"2027-01-18T12:00:00.`
+    + fraction
+    + `Z","expires":"2027-02-01T00:00:00Z"`
+  request = `{"now":"2027-01-18T00:00:00Z",`
+    + `"regions":[{"name":"r","hours":[{"from":"09:00","until":"17:00"}]}],`
+    + `"caps":[{"name":"c","limit":1,"per":"`
+    + per
+    + `"}],`
+    + `"customers":[{"id":"a","places":[{"region":"r","zone":"UTC"}],"messages":[`
+    + `{"id":"lead","digest":"d",`
+    + text
+    + `},{"id":"joins","digest":"d",`
+    + text
+    + `},`
+    + `{"id":"waits",`
+    + text
+    + `}]}]}`
+  run_command("", input: request).stdout
+    .lines()
+    .map(line => (line.cut_text(`"at":"2027-01-18T`).1 else "").cut('"').0)
+}
+
+test "a printed time keeps its fraction of a second" with scenarios {
+  with_tool(() => {
+    expect printed_times("5", "1h") == ["12:00:00.5Z", "12:00:00.5Z", "13:00:00.5Z"]
+    expect printed_times("000001", "1.25s")
+      == ["12:00:00.000001Z", "12:00:00.000001Z", "12:00:01.250001Z"]
+    expect printed_times("999999", "1us") == ["12:00:00.999999Z", "12:00:00.999999Z", "12:00:01Z"]
+  })
+}
+
+test "digits finer than a microsecond are dropped as a request is read" with scenarios {
+  with_tool(() => {
+    expect printed_times("123456789", "1h")
+      == ["12:00:00.123456Z", "12:00:00.123456Z", "13:00:00.123456Z"]
+  })
+}
+
+// A line of output as a caller would read it, apart from the type that writes it.
+data Printed {
+  customer: Text,
+  message: Text,
+  status: Text,
+  at: Text? = none,
+  into: Text? = none,
+  blocked_by: Rule? = none,
+}
+
+Printed is Json
+
+fn Printed.outcome(self) -> Outcome? {
+  match @status {
+    "scheduled" => :scheduled(try time.parse(try @at))
+    "merged" => :merged(try time.parse(try @at), try @into)
+    "refused" => :refused(try @blocked_by)
+    else => none
+  }
+}
+
+test "the command prints just what the library decides" (seed: Int) with scenarios {
+  request = random_request(seed, :odd)
+  decided = schedule.schedule(request).flat_map(
+    planned => planned.decisions.map(
+      decision => (planned.customer, decision.message.id, some(decision.outcome))
+    )
+  )
+
+  with_tool(() => {
+    run = run_command("", input: json.encode(request))
+    expect run.exit_code == 0 and run.stderr == ""
+    printed = run.stdout.lines().map(line => json.decode_strict<Printed>(line))
+    expect printed.map(line => (line.customer, line.message, line.outcome())) == decided
   })
 }

@@ -178,7 +178,7 @@ const odd_zones: List<Text> = [
 const odd_dates: List<Text> = ["1985-12-30", "2027-09-24", "1972-01-05"]
 
 // With only half hours, times often tie. With odd ones, they often just miss.
-type Grain = half_hours | odd
+pub type Grain = half_hours | odd
 
 // Returns something to add to a half hour: minutes, seconds, a fraction, or the least either way.
 fn nudge(edit rng: Rng, grain: Grain) -> Duration {
@@ -243,7 +243,7 @@ fn random_customer(
   }
 }
 
-fn random_request(seed: Int, grain: Grain) -> Request {
+pub fn random_request(seed: Int, grain: Grain) -> Request {
   var rng = random.new(seed)
   date = pick(edit rng, if grain == :odd { dates + odd_dates } else { dates })
   now = utc("{date} 00:00") + rng.below(48) * step + nudge(edit rng, grain)
