@@ -31,3 +31,12 @@ expect_text err 'no such file or folder'
 
 expect_exit 0 "$PROGRAM" --help
 expect_text out usage
+
+expect_exit 2 "$PROGRAM" --no-such-option
+expect_text err 'unknown option'
+
+# A caller who took a cut-off plan for a whole one would lose messages. Some systems lack /dev/full.
+if [ -c /dev/full ]; then
+  expect_exit 3 sh -c '"$0" "$1" > /dev/full' "$PROGRAM" "$demo/request.json"
+  expect_text err 'the output is incomplete'
+fi
