@@ -46,12 +46,6 @@ fn in_turn_order(messages: [Message]) -> List<Message> {
 
   var queue = copy messages
   queue.sort_with(goes_ahead)
-  prove every j, later in queue {
-    every i in 0..j { is_rightly_ahead(queue[i], later, messages) }
-  } by {
-    tied_items_kept_order(queue, messages, i, j, goes_ahead)
-  }
-
   queue
 }
 

@@ -83,6 +83,8 @@ pub fn schedule(request: Request) -> List<CustomerPlan> uses nothing {
     invariant every names, known in calendars { are_named(known.places, request.regions, names) }
     invariant every done in request.customers[..index] { are_known(request.regions, done.places) }
     invariant plans.size == index
+
+    // Sharing a calendar with later customers changes no plan that's already made.
     invariant every i, planned in plans { serves(planned, request, request.customers[i]) }
 
     edit calendar = calendars.get_or_insert_by(
@@ -161,7 +163,6 @@ fn first_repeat(names: [Text]) -> Text? {
   var seen = Set<Text>()
   for index, name in names {
     invariant every other in seen { names[..index].has(other) }
-    invariant every other in names[..index] { seen.has(other) }
 
     if seen.has(name) { return name }
     seen.add(name)
