@@ -9,6 +9,8 @@
   nothing is added to any window that is full or over its cap.
 - **Do caps differ by region?** The spec ties only hours to regions. Here every cap applies to every
   customer, and counts each customer apart.
+- **Is a microsecond fine enough?** Here it is. A request's finer digits are dropped, so a send can be
+  less than a microsecond ahead of a `not_before` or a cap that was written in nanoseconds.
 
 ## Rules that must always hold
 1. Nobody is contacted in quiet hours or on a holiday, in any of the time zones they might be in.
@@ -23,13 +25,13 @@
 ## Other rules
 - Hours, cap windows and a message's life include their start and leave out their end. So under a cap
   of one per 24h, two contacts may be exactly 24 hours apart.
-- Times and periods are exact to the microsecond, in a request and in what's printed. Finer digits
-  are dropped as a request is read, and the rules hold of the times as read.
+- Times and periods are exact to the microsecond, in a request and in what's printed.
 - Hours can't wrap past midnight. Write them as two entries.
 - Hours follow the wall clock. Those that a clock change skips are lost, and those that it repeats
   come twice. A cap's period is elapsed time, in which a day is always 24 hours.
 - A holiday closes the whole local day of its one date, and doesn't recur.
 - A cap counts its channels together. A limit of 0 bans them.
+- If several places are quiet, or on holiday at once, a refusal names the first that's listed.
 - Only a cap spaces messages out. Without one, several can be scheduled for the same moment.
 - A past contact may be dated after `now`, for a send that's already booked. It counts against the
   caps, but no message merges into it.

@@ -64,23 +64,44 @@ The rules are applied in this order, and a refusal names the one that took away 
 [NOTES.md](NOTES.md) has the finer rules and the open questions.
 
 ## What's proved and what's tested
-**Proved** of every plan that the library returns ([src/promises.stet](src/promises.stet)):
+**Proved** of every call of the library ([src/schedule.stet](src/schedule.stet),
+[src/validity.stet](src/validity.stet)):
+- It ends without a panic, given enough memory. How long it takes is only measured.
+- It accepts every request that has no repeated name or id and no unknown region or zone, and no
+  other. The mistake that it reports is really there.
+- Each customer gets one plan, in the request's order.
+
+**Proved** of every plan that it returns ([src/promises.stet](src/promises.stet),
+[src/blame.stet](src/blame.stet)):
 - Whatever goes out is in allowed hours and off holidays in all of the customer's places, is ready,
   and hasn't expired.
+- Those hours and holidays go by the date, weekday and time that the zone library gives for the
+  place ([src/place.stet](src/place.stet)). That library's dates end at the years 0 and 9999.
 - No rolling window holds more contacts than its cap, unless the past contacts alone put it over, and
   then nothing is added to it.
-- Each message is decided exactly once, and never after one of lower priority for that customer.
+- Each message is decided exactly once, by higher priority, then sooner expiry, then the order given.
 - Each gets the earliest time that the rules and the messages ahead of it leave, and is refused only
   if they leave none.
 - A merged message goes with a scheduled one of the same customer, channel, digest name and time.
+- A refusal names a rule that took away the last time, as in the table above, and a place, holiday or
+  cap that really did so.
 
-**Only tested,** against a slow model around clock changes and by examples: turning a moment into a
-local day, weekday and time (the proofs rely on that), which rule a refusal names, the order among
-equal priorities, which requests are invalid, that a call ends without a panic, and the command's
-input and output.
+**Only tested:**
+- The proofs start at the library's `Request` and stop at its plans. Reading the JSON (with its
+  defaults, times and periods), printing the lines, the wording of errors and the exit codes are
+  tested by examples, and by comparing the command with the library on random requests.
+- Which one is named when several places are quiet, or several holidays fall at once. A slow model of
+  all the rules checks that, around clock changes, in zones with odd offsets and to the microsecond.
+- The example in demo/library.stet.
 
-**Trusted:** the tz database that's built into the program. Rebuild with a newer one when a country
-changes its clocks.
+If a request has several mistakes, nothing says which one is reported.
+
+**Checked at run time,** as a value is built or read: hours begin before they end and lie within a
+day, a period is above zero, a limit isn't negative, and a list of places, channels or days isn't
+empty. The command reports a breach as an invalid request. In a caller's own code, it's a panic.
+
+**Trusted:** the claims of Stet's own libraries, and the tz database that's built into the program.
+Rebuild with a newer one when a country changes its clocks.
 
 **Speed:** 100,000 customers with 5 messages each take about a second. The work grows with the square
 of one customer's messages, and 20,000 for one customer took 4 seconds. Places that never share hours
