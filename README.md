@@ -105,4 +105,4 @@ Rebuild with a newer one when a country changes its clocks.
 
 **Speed:** 100,000 customers with 5 messages each take about a second. The work grows with the square
 of one customer's messages, and 20,000 for one customer took 4 seconds. Places that never share hours
-cost a second, once for each such list of places and channel, if a message expires in the year 9999.
+cost up to 20 ms, once for each such list of places and channel, if a message expires in the year 9999.

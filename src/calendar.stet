@@ -4,16 +4,26 @@
 import ./channel { Channel }
 import ./place { Place }
 
+part proofs/calendar
+
 // With no places there would be no quiet hours at all.
 pub type Places = List<Place> where not it.is_empty()
 
+const week = 7 * 24h
+
 data Span { from: Moment, until: Moment }
 
-// `longest_quiet` is the longest wait for shared hours that a search has met. Places that share no
-// hours can only be found out day by day, which for a message that expires in the year 9999 takes a
-// second, so it's done once.
-pub type Calendar { pub readonly places: Places, longest_quiet: Map<Channel, Span> = Map() }
+// A channel, and each place's offset from UTC in seconds.
+data Clocks { channel: Channel, offsets: List<Int> }
+
+// Places may share no hours for months or forever, so a calendar remembers what it has searched.
+pub type Calendar {
+  pub readonly places: Places,
+  longest_quiet: Map<Channel, Span> = Map(),  // The longest wait for shared hours so far.
+  never_shared: Set<Clocks> = Set(),          // With these, a whole week had no shared hours.
+}
   claim every channel, span in @longest_quiet { is_quiet(@places, channel, span) }
+  claim every clocks in @never_shared { never_shares(@places, clocks) }
 
 pub fn Calendar.new(take places: Places) -> Calendar { Calendar { places } }
 
@@ -27,28 +37,78 @@ spec fn is_quiet(places: [Place], channel: Channel, span: Span) -> Bool {
   }
 }
 
-// Returns the first time in the allowed hours of all these places, skipping a span that's known to
-// have none.
-fn search_hours(
-  places: [Place],
-  channel: Channel,
-  from: Moment,
-  until: Moment,
-  known: Span?,
-) -> Moment? {
-  proved require if known is some(span) { is_quiet(places, channel, span) }
+spec fn has_offsets(places: [Place], offsets: [Int], at: Moment) -> Bool {
+  offsets.size == places.size
+    and every i, place in places { place.zone.offset_at(at).seconds == offsets[i] }
+}
+
+spec fn never_shares(places: [Place], clocks: Clocks) -> Bool {
+  every t: Moment {
+    if has_offsets(places, clocks.offsets, t) { not is_in_hours(places, clocks.channel, t) }
+  }
+}
+
+// Returns the first time in the allowed hours of all these places, by trying each day in turn.
+fn walk_days(places: [Place], channel: Channel, from: Moment, until: Moment) -> Moment? {
   claim if result is some(at) { from <= at < until and is_in_hours(places, channel, at) }
   claim is_quiet(places, channel, Span { from, until: result else until })
 
-  if not places.all(place => place.region.has_hours(channel)) { return none }
+  var at = from
+  while at < until { at = quiet_until(places, channel, at) else return at }
 
+  none
+}
+
+fn clocks_at(places: [Place], channel: Channel, at: Moment) -> Clocks {
+  claim result.channel == channel and has_offsets(places, result.offsets, at)
+
+  Clocks { channel, offsets: places.map(place => place.zone.offset_at(at).seconds) }
+}
+
+// Returns the next clock change in any of the places, or `until` if that's sooner.
+fn steady_until(places: [Place], at: Moment, until: Moment) -> Moment {
+  require at < until
+  claim at < result <= until
+  claim every t: Moment {
+    if at <= t < result {
+      every place in places { place.zone.offset_at(t) == place.zone.offset_at(at) }
+    }
+  }
+
+  var end = until
+  for place in places { end = min(end, place.zone.next_change(at) else end) }
+  end
+}
+
+// Returns the first time in the allowed hours of every place. Hours repeat weekly between clock
+// changes, so it looks at a week at most, and then skips to the next change.
+fn Calendar.search(edit self, channel: Channel, from: Moment, until: Moment) -> Moment? {
+  claim identical(@places, old @places)
+  claim if result is some(at) { from <= at < until and is_in_hours(@places, channel, at) }
+  claim is_quiet(@places, channel, Span { from, until: result else until })
+
+  if not @places.all(place => place.region.has_hours(channel)) { return none }
+
+  known = @longest_quiet.get(channel)
   var at = from
   while at < until {
     if known is some(span) and span.from <= at < span.until {
       at = span.until
-    } else {
-      at = quiet_until(places, channel, at) else return at
+      continue
     }
+
+    change = steady_until(@places, at, until)
+    clocks = clocks_at(@places, channel, at)
+    if not @never_shared.has(clocks) {
+      end = min(at + week, change)
+      if walk_days(@places, channel, at, end) is some(found) { return found }
+      if end - at == week {
+        proof quiet_week_repeats(@places, clocks, at)
+        @never_shared.add(clocks)
+      }
+    }
+
+    at = change
   }
 
   none
@@ -92,10 +152,9 @@ pub fn Calendar.first_in_hours(
     if from <= t < (result else until) { not is_in_hours(@places, channel, t) }
   }
 
-  known = @longest_quiet.get(channel)
-  found = search_hours(@places, channel, from, until, known)
+  found = @search(channel, from, until)
   waited = Span { from, until: found else until }
-  @longest_quiet[channel] = longest(waited, known else waited)
+  @longest_quiet[channel] = longest(waited, @longest_quiet.get(channel) else waited)
   found
 }
 
@@ -115,7 +174,9 @@ pub fn Calendar.quiet_place(self, channel: Channel, from: Moment, until: Moment)
   }
 
   for index, place in @places {
-    if search_hours(@places[index..index + 1], channel, from, until, known: none) is none {
+    // A place that has any hours has some each week, so this walk is short.
+    if not place.region.has_hours(channel)
+        or walk_days(@places[index..index + 1], channel, from, until) is none {
       return place
     }
   }

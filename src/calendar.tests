@@ -69,3 +69,25 @@ test "a remembered wait hides no hours before or after it, or on another channel
   expect calendar.first_in_hours(:text, utc("2027-03-20 00:00"), until) == utc("2027-03-20 13:00")
   expect calendar.first_in_hours(:email, summer, until) == summer
 }
+
+test "hours that come once a week are found, even after a search that just missed them" {
+  weekly = Hours { ..daily("09:00", "09:01"), days: [:wed] }
+  var calendar = Calendar.new([place_in("UTC", [weekly])])
+  opens = utc("2027-01-13 09:00")
+  expect calendar.first_in_hours(:text, utc("2027-01-06 09:01"), opens) is none
+  expect calendar.first_in_hours(:text, opens + 1m, opens + 365 * 24h) == opens + week
+}
+
+test "years of skipped seasons hide no hours" {
+  hours = [daily("09:00", "14:00")]
+  var calendar =
+    Calendar.new([place_in("America/New_York", hours), place_in("Europe/London", hours)])
+  until = utc("9999-12-31 23:59")
+  for year in 2027..2060 {
+    for month in ["01", "06"] {
+      from = utc("{year}-{month}-01 00:00")
+      expect calendar.first_in_hours(:text, from, until)
+        == walk_days(calendar.places, :text, from, until)
+    }
+  }
+}
