@@ -1,5 +1,8 @@
+import tasks
+import time
 import ./helpers { cap_of, daily, utc }
 import ./refusal { FullCap }
+import ./region { Holiday }
 
 const now = utc("2027-01-06 03:00")
 
@@ -113,4 +116,31 @@ test "the largest priorities, limits and periods" {
     Decision { message: high, outcome: :scheduled(utc("2027-01-06 08:00")) },
     Decision { message: low, outcome: :refused(:cap(FullCap { name: "once ever" })) },
   ]
+}
+
+// Ten years of holidays, which come after every message has expired.
+fn region_with_holidays(name: Str) -> Region {
+  holidays = List.filled_by(120, n => Holiday {
+    name: "holiday {n}",
+    date: time.date(now + (n + 1) * 30 * 24h),
+  })
+
+  Region { name, hours: [daily("00:00", "24:00")], holidays }
+}
+
+// Plans the request in at most this many bytes, and expects every message to go at once.
+fn expect_planned_within(memory: Int, request: Request) {
+  plans = tasks.isolated(limits: tasks.Limits { memory }, () => schedule(request))
+  expect plans.size == request.customers.size
+  expect plans.all(planned => planned.decisions[0].outcome == :scheduled(now))
+}
+
+test "a region's holidays take no more memory for each list of places" {
+  names = tzdata.names()[..40].map(zone => PlaceName { region: "r", zone })
+  customers = List.filled_by(40 * 40, n => Customer {
+    ..customer_in("{n}", "r", "UTC"),
+    places: [names[n / 40], names[n % 40]],
+  })
+
+  expect_planned_within(8 << 20, Request { now, regions: [region_with_holidays("r")], customers })
 }
