@@ -1,3 +1,4 @@
+import random
 import tasks
 import time
 import ./helpers { cap_of, daily, utc }
@@ -118,9 +119,9 @@ test "the largest priorities, limits and periods" {
   ]
 }
 
-// Ten years of holidays, which come after every message has expired.
-fn region_with_holidays(name: Str) -> Region {
-  holidays = List.filled_by(120, n => Holiday {
+// The holidays come after every message has expired.
+fn region_with_holidays(name: Str, count: Size) -> Region {
+  holidays = List.filled_by(count, n => Holiday {
     name: "holiday {n}",
     date: time.date(now + (n + 1) * 30 * 24h),
   })
@@ -142,5 +143,24 @@ test "a region's holidays take no more memory for each list of places" {
     places: [names[n / 40], names[n % 40]],
   })
 
-  expect_planned_within(8 << 20, Request { now, regions: [region_with_holidays("r")], customers })
+  regions = [region_with_holidays("r", 120)]
+  expect_planned_within(8 << 20, Request { now, regions, customers })
+}
+
+// Each zone's own rules are allowed for, since the request only names them.
+test "memory goes by the size of the request, whichever parts of it are large" (seed: Int) {
+  var rng = random.new(seed)
+  zones = rng.sample(tzdata.names(), 1 + rng.below(30))
+  regions = List.filled_by(1 + rng.below(3), n => region_with_holidays("{n}", rng.below(100)))
+  caps = List.filled_by(rng.below(10), n => cap_of("{n}", 1, 24h))
+  customers = List.filled_by(rng.below(100), n => Customer {
+    ..customer_in("{n}", "0", "UTC"),
+    places: List.filled_by(1 + rng.below(4), _ => PlaceName {
+      region: "{rng.below(regions.size)}",
+      zone: zones[rng.below(zones.size)],
+    }),
+  })
+
+  request = Request { now, regions, caps, customers }
+  expect_planned_within(10 * json.encode(request).size + (8 + zones.size) * (32 << 10), request)
 }
