@@ -19,8 +19,8 @@ pub fn daily(from: Str, until: Str) -> Hours {
 
 pub fn place_in(zone_name: Str, hours: List<Hours>, holidays: List<Holiday> = []) -> Place {
   Place {
-    region: Region { name: "region", hours, holidays },
-    zone: tzdata.load(zone_name) else panic("the test's zone is unknown"),
+    region: Frozen.of(Region { name: "region", hours, holidays }),
+    zone: Frozen.of(tzdata.load(zone_name) else panic("the test's zone is unknown")),
   }
 }
 

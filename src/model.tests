@@ -132,8 +132,8 @@ fn times_to_try(
 
 fn model(request: Request, customer: Customer) -> CustomerPlan {
   places = customer.places.map(name => Place {
-    region: request.regions.filter(region => region.name == name.region)[0],
-    zone: tzdata.load(name.zone) else panic("the test's zones exist"),
+    region: Frozen.of(request.regions.filter(region => region.name == name.region)[0]),
+    zone: Frozen.of(tzdata.load(name.zone) else panic("the test's zones exist")),
   })
 
   var contacts = copy customer.past, decisions = List<Decision>()

@@ -4,7 +4,8 @@ import zone { Zone }
 import ./channel { Channel }
 import ./region { Region, WallTime }
 
-pub data Place { region: Region, zone: Zone }
+// A batch may have a place for each customer, so places share their regions and zones.
+pub data Place { region: Frozen<Region>, zone: Frozen<Zone> }
 
 const micros_per_day = 86_400_000_000
 

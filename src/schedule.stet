@@ -1,6 +1,7 @@
 // The library's entry point, which plans a whole batch of customers.
 import json { Json }
 import tzdata
+import zone { Zone }
 import ./calendar { Calendar, Places }
 import ./caps { Cap, Contact }
 import ./place { Place }
@@ -77,19 +78,21 @@ pub fn schedule(request: Request) -> List<CustomerPlan> uses nothing {
 
   refuse_repeats(request)
 
+  var atlas = Atlas.new(request.regions)
+
   // Customers in the same places share a calendar, and so share what its searches have found.
   var calendars = Map<PlaceNames, Calendar>(), plans = List<CustomerPlan>()
   for index, customer in request.customers {
     invariant every names, known in calendars { are_named(known.places, request.regions, names) }
     invariant every done in request.customers[..index] { are_known(request.regions, done.places) }
-    invariant plans.size == index
+    invariant plans.size == index and atlas.listed() == request.regions
 
     // Sharing a calendar with later customers changes no plan that's already made.
     invariant every i, planned in plans { serves(planned, request, request.customers[i]) }
 
     edit calendar = calendars.get_or_insert_by(
       customer.places,
-      () => Calendar.new(look_up(request.regions, customer.places)),
+      () => Calendar.new(atlas.look_up(customer.places)),
     )
     decisions =
       plan.plan(edit calendar, request.caps, customer.past, customer.messages, request.now)
@@ -111,23 +114,51 @@ pub spec fn serves(planned: CustomerPlan, request: Request, customer: Customer) 
 
 pub spec fn are_named(places: [Place], regions: [Region], names: [PlaceName]) -> Bool {
   places.size == names.size and every i, place in places {
-    regions.has(place.region)
+    regions.has(place.region.value)
       and place.region.name == names[i].region
-      and tzdata.load(names[i].zone) is some(zone)
-      and identical(place.zone, zone)
+      and tzdata.load(names[i].zone) is some(loaded)
+      and identical(place.zone.value, loaded)
   }
 }
 
-fn look_up(regions: [Region], names: PlaceNames) -> Places {
-  claim succeeds == are_known(regions, names)
-  claim if succeeds { are_named(result, regions, names) }
-  claim if fails mistake { has_unknown(regions, names, mistake) }
+// One copy of each region and zone, which all the places that name it share.
+type Atlas { regions: List<Frozen<Region>>, zones: Map<Text, Frozen<Zone>> = Map() }
+  claim every name, known in @zones {
+    tzdata.load(name) is some(loaded) and identical(known.value, loaded)
+  }
+
+spec fn Atlas.listed(self) -> [Region] { @regions.map(region => region.value) }
+
+fn Atlas.new(regions: [Region]) -> Atlas {
+  claim result.listed() == regions
+
+  Atlas { regions: regions.map(region => Frozen.of(region)) }
+}
+
+fn Atlas.look_up(edit self, names: PlaceNames) -> Places {
+  claim @regions == old @regions
+  claim succeeds == are_known(@listed(), names)
+  claim if succeeds { are_named(result, @listed(), names) }
+  claim if fails mistake { has_unknown(@listed(), names, mistake) }
 
   names.map(name => Place {
-    region: regions.first_where(region => region.name == name.region)
+    region: @regions.first_where(region => region.name == name.region)
       else fail InvalidRequest.unknown_region(name.region),
-    zone: tzdata.load(name.zone) else fail InvalidRequest.unknown_zone(name.zone),
+    zone: @zone_named(name.zone) else fail InvalidRequest.unknown_zone(name.zone),
   })
+}
+
+fn Atlas.zone_named(edit self, name: Str) -> Frozen<Zone>? {
+  claim @regions == old @regions
+  claim (result is none) == (tzdata.load(name) is none)
+  claim if result is some(found) {
+    tzdata.load(name) is some(loaded) and identical(found.value, loaded)
+  }
+
+  if @zones.get(name) is some(known) { return known }
+  loaded = Frozen.of(try tzdata.load(name))
+  @zones[name] = loaded
+  loaded
 }
 
 fn refuse_repeats(request: Request) {
