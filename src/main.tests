@@ -165,3 +165,16 @@ test "the command prints just what the library decides" (seed: Int) with scenari
     expect printed.map(line => (line.customer, line.message, line.outcome())) == decided
   })
 }
+
+test "a time after the year 9999 in UTC is printed as it is" with scenarios {
+  request = `{"now":"2027-01-18T12:00:00Z",`
+    + `"regions":[{"name":"r","hours":[{"from":"09:00","until":"20:00"}]}],"customers":[`
+    + `{"id":"a","places":[{"region":"r","zone":"America/Los_Angeles"}],"messages":[`
+    + `{"id":"1","channel":"text","not_before":"9999-12-31T18:00:00-08:00",`
+    + `"expires":"9999-12-31T23:59:59-08:00"}]}]}`
+  with_tool(() => {
+    expect run_command("", input: request).stdout
+      == `{"customer":"a","message":"1","status":"scheduled","at":"+010000-01-01T02:00:00.000Z"}`
+        + "\n"
+  })
+}
