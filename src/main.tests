@@ -1,9 +1,8 @@
 // These tests run the real main on a simulated machine.
 import json { Json }
-import time
 import server/scenarios { CommandResult, run_command, start_command }
 import ./model { random_request }
-import ./plan { Outcome }
+import ./plan { Decision, Outcome }
 import ./refusal { Rule }
 
 const demo_bytes: [u8] = embed "../demo/request.json"
@@ -134,7 +133,7 @@ data Printed {
   customer: Text,
   message: Text,
   status: Text,
-  at: Text? = none,
+  at: Moment? = none,
   into: Text? = none,
   blocked_by: Rule? = none,
 }
@@ -143,8 +142,8 @@ Printed is Json
 
 fn Printed.outcome(self) -> Outcome? {
   match @status {
-    "scheduled" => :scheduled(try time.parse(try @at))
-    "merged" => :merged(try time.parse(try @at), try @into)
+    "scheduled" => :scheduled(try @at)
+    "merged" => :merged(try @at, try @into)
     "refused" => :refused(try @blocked_by)
     else => none
   }
@@ -177,4 +176,9 @@ test "a time after the year 9999 in UTC is printed as it is" with scenarios {
       == `{"customer":"a","message":"1","status":"scheduled","at":"+010000-01-01T02:00:00.000Z"}`
         + "\n"
   })
+}
+
+test "every decision reads back from its line" (decision: Decision) {
+  printed = json.decode_strict<Printed>(report.line("ann", decision))
+  expect printed.message == decision.message.id and printed.outcome() == decision.outcome
 }
