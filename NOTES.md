@@ -26,6 +26,7 @@
 - Hours, cap windows and a message's life include their start and leave out their end. So under a cap
   of one per 24h, two contacts may be exactly 24 hours apart.
 - Times and periods are exact to the microsecond, in a request and in what's printed.
+- A time outside the years 0 to 9999 in UTC is printed with a sign and six digits, as in `+010000`.
 - Hours can't wrap past midnight. Write them as two entries.
 - Hours follow the wall clock. Those that a clock change skips are lost, and those that it repeats
   come twice. A cap's period is elapsed time, in which a day is always 24 hours.
