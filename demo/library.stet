@@ -1,9 +1,6 @@
 // Calls the library directly: one text, for someone who might be on either coast.
+import send_times { Cap, ClockTime, Customer, Hours, Message, Period, PlaceName, Region, Request }
 import time
-import /src/caps { Cap, Period }
-import /src/plan { Message }
-import /src/region { ClockTime, Hours, Region }
-import /src/schedule { Customer, PlaceName, Request }
 
 fn main() {
   now = time.parse("2027-01-15T13:00:00Z") else panic("that's a time")
@@ -17,7 +14,7 @@ fn main() {
     messages: [Message { id: "bill", channel: :text, expires: now + 48h }],
   }
 
-  plans = schedule.schedule(Request {
+  plans = send_times.schedule(Request {
     now,
     regions: [Region { name: "US", hours: [daytime] }],
     caps: [Cap { name: "one a day", limit: 1, per: Period { length: 24h } }],
