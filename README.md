@@ -24,9 +24,11 @@ It exits with 0 even if messages were refused, 1 for an invalid request, 2 for a
 unreadable input, and 3 if output was lost.
 
 ## The library
-Call `schedule.schedule(request)` in [src/schedule.stet](src/schedule.stet), as
+Add this folder to your project with `stet add FOLDER SCOPE/send_times`, and write
+`import SCOPE/send_times`. Then call `send_times.schedule(request)`, as
 [demo/library.stet](demo/library.stet) does. It returns a plan for each customer, or fails with an
-`InvalidRequest`. Its types have the same fields as the JSON.
+`InvalidRequest`. [send_times.stet](send_times.stet) lists its types. A request's have the same
+fields as the JSON.
 
 ## A request
 [demo/request.json](demo/request.json) is a whole one. Fields in brackets may be left out.
@@ -92,7 +94,7 @@ The rules are applied in this order, and a refusal names the one that took away 
   tested by examples, and by comparing the command with the library on random requests.
 - Which one is named when several places are quiet, or several holidays fall at once. A slow model of
   all the rules checks that, around clock changes, in zones with odd offsets and to the microsecond.
-- The example in demo/library.stet.
+- The example in demo/library.stet, and adding the library to another project.
 
 If a request has several mistakes, nothing says which one is reported.
 

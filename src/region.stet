@@ -77,7 +77,7 @@ fn weekday_of(day: Int) -> Weekday {
   Weekday.all[(day.floor_mod(7) + 3) % 7]
 }
 
-pub spec fn Region.is_in_hours(self, channel: Channel, wall: WallTime) -> Bool {
+internal spec fn Region.is_in_hours(self, channel: Channel, wall: WallTime) -> Bool {
   any hours in @hours {
     hours.channels.has(channel)
       and hours.days.has(weekday_of(wall.day))
@@ -85,12 +85,12 @@ pub spec fn Region.is_in_hours(self, channel: Channel, wall: WallTime) -> Bool {
   }
 }
 
-pub fn Region.has_hours(self, channel: Channel) -> Bool {
+internal fn Region.has_hours(self, channel: Channel) -> Bool {
   @hours.any(hours => hours.channels.has(channel))
 }
 
 // Returns how long it is until the hours next begin or the day ends, or 0s if they have begun.
-pub fn Region.quiet_left_today(self, channel: Channel, wall: WallTime) -> Duration {
+internal fn Region.quiet_left_today(self, channel: Channel, wall: WallTime) -> Duration {
   claim 0s <= result <= 24h - wall.since_midnight
   claim (result == 0s) == @is_in_hours(channel, wall)
   claim every later: WallTime {
@@ -111,13 +111,13 @@ pub fn Region.quiet_left_today(self, channel: Channel, wall: WallTime) -> Durati
   max(opens - wall.since_midnight, 0s)
 }
 
-pub spec fn Region.is_holiday(self, channel: Channel, day: Int) -> Bool {
+internal spec fn Region.is_holiday(self, channel: Channel, day: Int) -> Bool {
   any holiday in @holidays {
     holiday.date.day_number() == day and holiday.channels.has(channel)
   }
 }
 
-pub fn Region.holiday_on(self, channel: Channel, day: Int) -> read Holiday? {
+internal fn Region.holiday_on(self, channel: Channel, day: Int) -> read Holiday? {
   claim (result is not none) == @is_holiday(channel, day)
   claim if result is some(found) {
     @holidays.has(found) and found.date.day_number() == day and found.channels.has(channel)

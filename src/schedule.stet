@@ -1,4 +1,4 @@
-// The library's entry point, which plans a whole batch of customers.
+// Plans a whole batch of customers.
 import json { Json }
 import tzdata
 import zone { Zone }
