@@ -10,7 +10,15 @@
 - **Do caps differ by region?** The spec ties only hours to regions. Here every cap applies to every
   customer, and counts each customer apart.
 - **Is a microsecond fine enough?** Here it is. A request's finer digits are dropped, so a send can be
-  less than a microsecond ahead of a `not_before` or a cap that was written in nanoseconds.
+  less than a microsecond ahead of a `not_before` or a cap that was written in nanoseconds. The
+  alternative is to refuse such a request.
+- **Should the zones `EST` and `MST` be refused?** Here they're accepted, as IANA names that have no
+  summer time. So in July, a customer in Denver who's entered as `MST` can be contacted for an hour
+  after their hours end.
+- **Should a period of `1m` be refused?** Here it's one minute. Someone who meant a month gets almost
+  no cap, and no warning. `1M`, `1mo` and `1 month` are refused.
+- **Does an empty `digest` mean no digest?** Here `""` is a name like any other, so messages that have
+  it merge. To keep one apart, leave the field out or write `null`.
 
 ## Rules that must always hold
 1. Nobody is contacted in quiet hours or on a holiday, in any of the time zones they might be in.

@@ -66,9 +66,9 @@ The rules are applied in this order, and a refusal names the one that took away 
 [NOTES.md](NOTES.md) has the finer rules and the open questions.
 
 ## What's proved and what's tested
-**Proved** of every call of the library ([src/schedule.stet](src/schedule.stet),
-[src/validity.stet](src/validity.stet)):
-- It ends without a panic, given enough memory. How long it takes is only measured.
+**Proved** of every call of the library ([send_times.stet](send_times.stet),
+[src/schedule.stet](src/schedule.stet), [src/validity.stet](src/validity.stet)):
+- It ends without a panic, given enough memory. How long it takes is only tested.
 - It accepts every request that has no repeated name or id and no unknown region or zone, and no
   other. The mistake that it reports is really there.
 - Each customer gets one plan, in the request's order.
@@ -94,6 +94,8 @@ The rules are applied in this order, and a refusal names the one that took away 
   tested by examples, and by comparing the command with the library on random requests.
 - Which one is named when several places are quiet, or several holidays fall at once. A slow model of
   all the rules checks that, around clock changes, in zones with odd offsets and to the microsecond.
+- That a refusal spells a zone's name as the request did.
+- That memory grows only with the size of the request and the zones that it names.
 - The example in demo/library.stet, and adding the library to another project.
 
 If a request has several mistakes, nothing says which one is reported.
@@ -105,6 +107,7 @@ empty. The command reports a breach as an invalid request. In a caller's own cod
 **Trusted:** the claims of Stet's own libraries, and the tz database that's built into the program.
 Rebuild with a newer one when a country changes its clocks.
 
-**Speed:** 100,000 customers with 5 messages each take about a second. The work grows with the square
-of one customer's messages, and 20,000 for one customer took 4 seconds. Places that never share hours
-cost up to 20 ms, once for each such list of places and channel, if a message expires in the year 9999.
+**Speed:** 100,000 customers with 5 messages each take about a second and 200 MB. The work grows with
+the square of one customer's messages: 20,000 for one customer took 4 to 7 seconds, and 2,000 took 2
+seconds where the places share hours for only a few weeks a year. If a message expires in the year
+9999, places that never share hours cost about 15 ms, once for each such list of places and channel.
