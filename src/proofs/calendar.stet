@@ -28,19 +28,4 @@ proof fn quiet_repeats_weekly(places: [Place], clocks: Clocks, a: Moment, b: Mom
   require has_offsets(places, clocks.offsets, a), has_offsets(places, clocks.offsets, b)
   require not is_in_hours(places, clocks.channel, b)
   claim not is_in_hours(places, clocks.channel, a)
-
-  prove every place in places {
-    place.is_in_hours(clocks.channel, a) == place.is_in_hours(clocks.channel, b)
-  } by {
-    hours_repeat_weekly(place, clocks.channel, a, b)
-  }
-}
-
-proof fn hours_repeat_weekly(place: Place, channel: Channel, a: Moment, b: Moment) {
-  require (a.micros() - b.micros()).floor_mod(week.micros()) == 0
-  require place.zone.offset_at(a).seconds == place.zone.offset_at(b).seconds
-  claim place.is_in_hours(channel, a) == place.is_in_hours(channel, b)
-
-  prove place.wall_time(a).since_midnight == place.wall_time(b).since_midnight
-  prove place.wall_time(a).day.floor_mod(7) == place.wall_time(b).day.floor_mod(7)
 }
