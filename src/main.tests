@@ -1,8 +1,9 @@
 // These tests run the real main on a simulated machine.
 import json { Json }
 import server/scenarios { CommandResult, run_command, start_command }
+import ./helpers { utc }
 import ./model { random_request }
-import ./plan { Decision, Outcome }
+import ./plan { Decision, Message, Outcome }
 import ./refusal { Rule }
 
 const demo_bytes: [u8] = embed "../demo/request.json"
@@ -181,4 +182,51 @@ test "a time after the year 9999 in UTC is printed as it is" with scenarios {
 test "every decision reads back from its line" (decision: Decision) {
   printed = json.decode_strict<Printed>(report.line("ann", decision))
   expect printed.message == decision.message.id and printed.outcome() == decision.outcome
+}
+
+// Runs a request at 20:30 on a July evening in New York, with hours of 09:00 to 20:00.
+fn run_in_july(customers: [Text], caps: Str = "") -> CommandResult {
+  request = `{"now":"2027-07-15T00:30:00Z",`
+    + `"regions":[{"name":"r","hours":[{"from":"09:00","until":"20:00"}]}],`
+    + "\"caps\":[{caps}],\"customers\":[{customers.join(",")}]}"
+  run_command("", input: request)
+}
+
+fn customer_json(id: Str, zones: [Text], messages: [Text]) -> Text {
+  places = zones.map(zone => "\{\"region\":\"r\",\"zone\":\"{zone}\"}")
+  "\{\"id\":\"{id}\",\"places\":[{places.join(",")}],\"messages\":[{messages.join(",")}]}"
+}
+
+fn text_json(id: Str) -> Text {
+  json.encode(Message { id, channel: :text, expires: utc("2027-07-20 00:00") })
+}
+
+fn scheduled_line(message: Str, at: Str) -> Text {
+  "\{\"customer\":\"ann\",\"message\":\"{message}\",\"status\":\"scheduled\",\"at\":\"{at}\"}\n"
+}
+
+test "a misleading zone is unknown, just as PST is" with scenarios {
+  zone = each("PST", "EST", "MST", "GMT", "Factory")
+  refused = CommandResult { exit_code: 1, stderr: "send-times: unknown time zone \"{zone}\"\n" }
+  with_tool(() => {
+    expect run_in_july([customer_json("ann", [zone], [text_json("bill")])]) == refused
+
+    ann = customer_json("ann", ["America/New_York"], [text_json("bill")])
+    expect run_in_july([ann, customer_json("bob", ["America/Denver", zone], [])]) == refused
+  })
+}
+
+test "zones that resemble the misleading ones keep their own clocks" with scenarios {
+  (zone, at) = each(
+    ("EST5EDT", "2027-07-15T13:00:00Z"),
+    ("UTC", "2027-07-15T09:00:00Z"),
+    ("Etc/GMT", "2027-07-15T09:00:00Z"),
+    ("America/Phoenix", "2027-07-15T00:30:00Z"),
+    ("HST", "2027-07-15T00:30:00Z"),
+    ("Etc/GMT+5", "2027-07-15T00:30:00Z"),
+  )
+  with_tool(() => {
+    expect run_in_july([customer_json("ann", [zone], [text_json("bill")])])
+      == CommandResult { stdout: scheduled_line("bill", at) }
+  })
 }
