@@ -150,7 +150,7 @@ fn Atlas.look_up(edit self, names: PlaceNames) -> Places {
 
 fn Atlas.zone_named(edit self, name: Str) -> Frozen<Zone>? {
   claim @regions == old @regions
-  claim (result is none) == (tzdata.load(name) is none)
+  claim (result is not none) == is_known_zone(name)
   claim if result is some(found) {
     tzdata.load(name) is some(loaded) and identical(found.value, loaded)
   }

@@ -53,6 +53,35 @@ test "an unknown place is never guessed" {
   expect schedule(request_for([customer_in("ann", "early", "Mars")])) fails :unknown_zone("Mars")
 }
 
+fn is_accepted(zone: Str) -> Bool {
+  _ = schedule(request_for([customer_in("ann", "early", zone)])) catch _ { return false }
+  true
+}
+
+// Records often give the abbreviation of a place's winter time as its zone. This searches the whole
+// tz database, so it also covers the names that a newer one brings.
+test "no accepted zone misses the summer time of a place that goes by its name" {
+  (winter, summer) = (utc("2027-01-15 12:00"), utc("2027-07-15 12:00"))
+  var misleading = Set<Text>()
+  for name in tzdata.names() {
+    place = tzdata.load(name) else panic("a listed zone loads")
+
+    // The database writes -00 where there's no local time at all.
+    if place.offset_at(now).name == "-00" and is_accepted(name) { misleading.add(name) }
+
+    for (written, missed) in [(winter, summer), (summer, winter)] {
+      abbreviation = place.offset_at(written).name
+      named = tzdata.load(abbreviation) else continue
+      is_fixed = named.next_change(now) is none
+      differs = named.offset_at(missed).seconds != place.offset_at(missed).seconds
+      if is_fixed and differs and is_accepted(abbreviation) { misleading.add(abbreviation) }
+    }
+  }
+
+  // HST is right for Hawaii, and has to stay accepted, though Adak writes it too.
+  expect misleading.keys() == ["HST"]
+}
+
 test "repeats are refused" {
   ann = customer_in("ann", "early", "UTC")
   valid = request_for([ann])

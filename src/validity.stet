@@ -17,8 +17,13 @@ pub spec fn has_no_repeats(request: Request) -> Bool {
 
 pub spec fn are_known(regions: [Region], names: [PlaceName]) -> Bool {
   every name in names {
-    regions.any(region => region.name == name.region) and tzdata.load(name.zone) is not none
+    regions.any(region => region.name == name.region) and is_known_zone(name.zone)
   }
+}
+
+// The tz database has these four names, but none of them says what a customer's clock shows.
+pub spec fn is_known_zone(name: Str) -> Bool {
+  tzdata.load(name) is not none and name is not "EST" | "MST" | "GMT" | "Factory"
 }
 
 // Whether the request really has the mistake that's reported.
@@ -44,6 +49,6 @@ pub spec fn has_unknown(regions: [Region], names: [PlaceName], mistake: InvalidR
   any name in names {
     (mistake == :unknown_region(name.region)
         and not regions.any(region => region.name == name.region))
-      or (mistake == :unknown_zone(name.zone) and tzdata.load(name.zone) is none)
+      or (mistake == :unknown_zone(name.zone) and not is_known_zone(name.zone))
   }
 }
