@@ -12,9 +12,6 @@
 - **Is a microsecond fine enough?** Here it is. A request's finer digits are dropped, so a send can be
   less than a microsecond ahead of a `not_before` or a cap that was written in nanoseconds. The
   alternative is to refuse such a request.
-- **Should the zones `EST` and `MST` be refused?** Here they're accepted, as IANA names that have no
-  summer time. So in July, a customer in Denver who's entered as `MST` can be contacted for an hour
-  after their hours end.
 - **Should a period of `1m` be refused?** Here it's one minute. Someone who meant a month gets almost
   no cap, and no warning. `1M`, `1mo` and `1 month` are refused.
 - **Does an empty `digest` mean no digest?** Here `""` is a name like any other, so messages that have
@@ -29,6 +26,7 @@
    refused only if they leave none.
 6. A digest really goes out, and holds only messages for one customer, channel and digest name.
 7. A refusal names the rule that blocked the message.
+8. No request gets a plan if any customer's places name the zone `EST`, `MST`, `GMT` or `Factory`.
 
 ## Other rules
 - Hours, cap windows and a message's life include their start and leave out their end. So under a cap

@@ -47,6 +47,10 @@ fields as the JSON.
 
 - A channel is `text`, `email` or `phone`. Without `channels` or `days`, a rule covers them all.
   Times are RFC 3339, with an offset.
+- The zones `EST`, `MST`, `GMT` and `Factory` are refused as unknown, which makes the whole request
+  invalid. The first three are often written for places that change their clocks, and `Factory` is no
+  place. Name a place instead, such as `America/New_York`. Other fixed zones, such as `UTC`, `HST` and
+  `Etc/GMT+5`, are accepted, and never follow summer time.
 - Any time outside a region's `hours` is quiet, so a channel with no hours is never used.
 - Messages choose their times by higher `priority`, then sooner expiry, then the order given. Each
   customer's results are in that order.
@@ -70,7 +74,8 @@ The rules are applied in this order, and a refusal names the one that took away 
 [src/schedule.stet](src/schedule.stet), [src/validity.stet](src/validity.stet)):
 - It ends without a panic, given enough memory. How long it takes is only tested.
 - It accepts every request that has no repeated name or id and no unknown region or zone, and no
-  other. The mistake that it reports is really there.
+  other. A zone is unknown if the tz database lacks it, or it's `EST`, `MST`, `GMT` or `Factory`. The
+  mistake that it reports is really there.
 - Each customer gets one plan, in the request's order.
 
 **Proved** of every plan that it returns ([src/promises.stet](src/promises.stet),

@@ -84,6 +84,7 @@ pub fn schedule(request: Request) -> List<CustomerPlan> uses nothing {
   var calendars = Map<PlaceNames, Calendar>(), plans = List<CustomerPlan>()
   for index, customer in request.customers {
     invariant every names, known in calendars { are_named(known.places, request.regions, names) }
+    invariant every names, _ in calendars { are_known(request.regions, names) }
     invariant every done in request.customers[..index] { are_known(request.regions, done.places) }
     invariant plans.size == index and atlas.listed() == request.regions
 
@@ -121,6 +122,10 @@ pub spec fn are_named(places: [Place], regions: [Region], names: [PlaceName]) ->
   }
 }
 
+// Records often say EST, MST or GMT for a place that changes its clocks, but those zones never do.
+// Factory is no place at all.
+const misleading_zones: [Str; 4] = ["EST", "MST", "GMT", "Factory"]
+
 // One copy of each region and zone, which all the places that name it share.
 type Atlas { regions: List<Frozen<Region>>, zones: Map<Text, Frozen<Zone>> = Map() }
   claim every name, known in @zones {
@@ -155,6 +160,7 @@ fn Atlas.zone_named(edit self, name: Str) -> Frozen<Zone>? {
     tzdata.load(name) is some(loaded) and identical(found.value, loaded)
   }
 
+  if misleading_zones.has(name) { return none }
   if @zones.get(name) is some(known) { return known }
   loaded = Frozen.of(try tzdata.load(name))
   @zones[name] = loaded

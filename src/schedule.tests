@@ -58,6 +58,10 @@ fn is_accepted(zone: Str) -> Bool {
   true
 }
 
+test "of the tz database's names, just four are refused" {
+  expect tzdata.names().filter(name => not is_accepted(name)) == ["EST", "Factory", "GMT", "MST"]
+}
+
 // Records often give the abbreviation of a place's winter time as its zone. This searches the whole
 // tz database, so it also covers the names that a newer one brings.
 test "no accepted zone misses the summer time of a place that goes by its name" {
@@ -179,7 +183,8 @@ test "a region's holidays take no more memory for each list of places" {
 // Each zone's own rules are allowed for, since the request only names them.
 test "memory goes by the size of the request, whichever parts of it are large" (seed: Int) {
   var rng = random.new(seed)
-  zones = rng.sample(tzdata.names(), 1 + rng.below(30))
+  zones =
+    rng.sample(tzdata.names().filter(name => not misleading_zones.has(name)), 1 + rng.below(30))
   regions = List.filled_by(1 + rng.below(3), n => region_with_holidays("{n}", rng.below(100)))
   caps = List.filled_by(rng.below(10), n => cap_of("{n}", 1, 24h))
   customers = List.filled_by(rng.below(100), n => Customer {
