@@ -197,8 +197,8 @@ fn customer_json(id: Str, zones: [Text], messages: [Text]) -> Text {
   "\{\"id\":\"{id}\",\"places\":[{places.join(",")}],\"messages\":[{messages.join(",")}]}"
 }
 
-fn text_json(id: Str) -> Text {
-  json.encode(Message { id, channel: :text, expires: utc("2027-07-20 00:00") })
+fn text_json(id: Str, digest: Text? = none, expires: Str = "2027-07-20 00:00") -> Text {
+  json.encode(Message { id, channel: :text, expires: utc(expires), digest })
 }
 
 fn scheduled_line(message: Str, at: Str) -> Text {
@@ -228,5 +228,37 @@ test "zones that resemble the misleading ones keep their own clocks" with scenar
   with_tool(() => {
     expect run_in_july([customer_json("ann", [zone], [text_json("bill")])])
       == CommandResult { stdout: scheduled_line("bill", at) }
+  })
+}
+
+// Returns what's printed for the texts "bill" and "results", for a customer in New York.
+fn bill_and_results(digest: Text?, caps: Str = "", expires: Str = "2027-07-20 00:00") -> Text {
+  messages = ["bill", "results"].map(id => text_json(id, digest, expires))
+  run = run_in_july([customer_json("ann", ["America/New_York"], messages)], caps)
+  expect run.exit_code == 0 and run.stderr == ""
+  run.stdout
+}
+
+test "messages with an empty digest go apart, and each counts against the caps" with scenarios {
+  daily = `{"name":"daily","limit":1,"per":"24h"}`
+  bill = scheduled_line("bill", "2027-07-15T13:00:00Z")
+  with_tool(() => {
+    expect bill_and_results("") == bill + scheduled_line("results", "2027-07-15T13:00:00Z")
+    expect bill_and_results("", daily) == bill + scheduled_line("results", "2027-07-16T13:00:00Z")
+    expect bill_and_results("", daily, "2027-07-16 00:00").lines() == [
+      bill.trim_end(),
+      `{"customer":"ann","message":"results","status":"refused",`
+        + `"blocked_by":{"rule":"cap","name":"daily"}}`,
+    ]
+  })
+}
+
+test "a digest name of spaces merges like any other" with scenarios {
+  with_tool(() => {
+    expect bill_and_results(" ").lines() == [
+      scheduled_line("bill", "2027-07-15T13:00:00Z").trim_end(),
+      `{"customer":"ann","message":"results","status":"merged",`
+        + `"at":"2027-07-15T13:00:00Z","into":"bill"}`,
+    ]
   })
 }
