@@ -145,6 +145,7 @@ fn model(request: Request, customer: Customer) -> CustomerPlan {
         lead => lead.outcome == :scheduled(at)
           and lead.message.channel == message.channel
           and lead.message.digest is not none
+          and lead.message.digest != ""
           and lead.message.digest == message.digest
       )
       if lead is some(found) { outcome = :merged(at, found.message.id) }
@@ -238,7 +239,11 @@ fn random_customer(
         none
       },
       expires: now + (rng.below(40) - 1) * 7 * step + nudge(edit rng, grain),
-      digest: if rng.chance(0.7) { pick(edit rng, ["a", "a", "b"]) } else { none },
+      digest: if rng.chance(0.8) {
+        pick(edit rng, ["a", "a", "a", "b", " ", "", ""])
+      } else {
+        none
+      },
     }),
   }
 }

@@ -15,15 +15,17 @@ pub spec fn is_right_plan(
     is_right(decision, places, caps, contacts_after(past, decisions[..i]), decisions[..i], now)
   }
 
-  // These two are about the harm to a customer, whatever way the times were chosen.
+  // These three are about the harm to a customer, whatever way the times were chosen.
   wakes_nobody = every decision in decisions { is_polite(decision, places, now) }
   pesters_nobody = every cap in caps { is_kept(cap, past, contacts_after(past, decisions)) }
+  merges_nothing_unasked = every decision in decisions { is_merged_by_choice(decision, decisions) }
 
   decides_each_once
     and is_in_order(decided, messages)
     and each_is_right
     and wakes_nobody
     and pesters_nobody
+    and merges_nothing_unasked
 }
 
 // Messages take their turns by higher priority, then sooner expiry, then the order given.
@@ -79,7 +81,8 @@ pub spec fn may_send(
 pub spec fn can_carry(lead: Decision, message: Message, at: Moment) -> Bool {
   lead.outcome == :scheduled(at)
     and lead.message.channel == message.channel
-    and message.digest is not none
+    and message.digest is some(name)
+    and name.size > 0
     and lead.message.digest == message.digest
 }
 
@@ -120,4 +123,14 @@ pub spec fn is_right(
 pub spec fn is_polite(decision: Decision, places: [Place], now: Moment) -> Bool {
   at = decision.outcome.time() else return true
   is_fresh(decision.message, now, at) and is_open(places, decision.message.channel, at)
+}
+
+// Two messages go out as one only if somebody wrote a digest name on each of them.
+pub spec fn is_merged_by_choice(decision: Decision, decisions: [Decision]) -> Bool {
+  :merged(_, into) = decision.outcome else return true
+  any lead in decisions {
+    lead.message.id == into
+      and (lead.message.digest else "") != ""
+      and (decision.message.digest else "") != ""
+  }
 }
