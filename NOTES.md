@@ -14,8 +14,6 @@
   alternative is to refuse such a request.
 - **Should a period of `1m` be refused?** Here it's one minute. Someone who meant a month gets almost
   no cap, and no warning. `1M`, `1mo` and `1 month` are refused.
-- **Does an empty `digest` mean no digest?** Here `""` is a name like any other, so messages that have
-  it merge. To keep one apart, leave the field out or write `null`.
 
 ## Rules that must always hold
 1. Nobody is contacted in quiet hours or on a holiday, in any of the time zones they might be in.
@@ -25,6 +23,7 @@
 5. A message goes at the earliest time that the rules and the messages ahead of it leave, and is
    refused only if they leave none.
 6. A digest really goes out, and holds only messages for one customer, channel and digest name.
+   A message with no digest, or an empty one, never merges into another, and none merges into it.
 7. A refusal names the rule that blocked the message.
 8. No request gets a plan if any customer's places name the zone `EST`, `MST`, `GMT` or `Factory`.
 

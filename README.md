@@ -56,6 +56,7 @@ fields as the JSON.
   customer's results are in that order.
 - One customer's messages with the same channel and `digest` can go as one contact, which counts once
   against the caps. A message isn't held back for a digest if it can go sooner alone.
+- An empty `digest`, `""`, means no digest. Any other is a name, even one of spaces.
 
 The rules are applied in this order, and a refusal names the one that took away the last time:
 
@@ -89,7 +90,8 @@ The rules are applied in this order, and a refusal names the one that took away 
 - Each message is decided exactly once, by higher priority, then sooner expiry, then the order given.
 - Each gets the earliest time that the rules and the messages ahead of it leave, and is refused only
   if they leave none.
-- A merged message goes with a scheduled one of the same customer, channel, digest name and time.
+- A merged message goes with a scheduled one of the same customer, channel, digest name and time. So
+  a message with no digest, or an empty one, never merges into another, and none merges into it.
 - A refusal names a rule that took away the last time, as in the table above, and a place, holiday or
   cap that really did so.
 

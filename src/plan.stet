@@ -16,7 +16,7 @@ pub data Message {
   priority: Int = 0,  // A higher number chooses its time first.
   not_before: Moment? = none,
   expires: Moment,       // It has to go before this.
-  digest: Text? = none,  // Messages on one channel that have the same name here can go as one.
+  digest: Text? = none,  // Messages on one channel with the same name, if not "", can go as one.
 }
 
 pub Message is Json
@@ -139,7 +139,8 @@ fn first_digest(ahead: [Decision], message: Message, ready: Moment) -> Digest? {
     }
   }
 
-  if message.digest is none { return none }
+  // An export often writes "" where it has no value.
+  if message.digest is none or message.digest == "" { return none }
 
   var first: Digest? = none
   for lead in ahead {
