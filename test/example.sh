@@ -1,0 +1,27 @@
+#!/bin/sh
+# Copies the library's example to a new project, as its users do, and runs it there.
+set -eu
+
+library=$(cd "$(dirname "$0")/.." && pwd)
+caller=$(mktemp -d)
+trap 'rm -rf "$caller"' EXIT
+cd "$caller"
+
+stet new . tool empty > /dev/null
+stet add "$library" me/send_times
+
+# Runs the example with its import changed, and with any other edits that are given for sed.
+run_example() {
+  sed -e 's|^import send_times|import me/send_times|' "$@" "$library/demo/library.stet" > src/main.stet
+  stet run src/main.stet > out
+}
+
+run_example
+echo 'send bill at 2027-01-15T17:00:00.000Z' | diff - out
+
+sale='Message { id: "sale", channel: :text, priority: -1, expires: now + 20h }'
+run_example -e "s|messages: \[|&$sale, |"
+diff - out <<'END'
+send bill at 2027-01-15T17:00:00.000Z
+drop sale: cap "one a day"
+END
