@@ -25,3 +25,22 @@ diff - out <<'END'
 send bill at 2027-01-15T17:00:00.000Z
 drop sale: cap "one a day"
 END
+
+# Every other kind of outcome prints there too, and a refusal names all that its rule holds.
+card='Message { id: "card", channel: :text, expires: now + 48h, digest: "money" }'
+stale='Message { id: "stale", channel: :text, expires: now }'
+early='Message { id: "early", channel: :text, expires: now + 2h }'
+run_example -e "s|now + 48h }|now + 48h, digest: \"money\" }, $card, $stale, $early|"
+diff - out <<'END'
+drop stale: expired
+drop early: quiet hours in region "US", zone "America/Los_Angeles"
+send bill at 2027-01-15T17:00:00.000Z
+send card with bill
+END
+
+run_example -e 's|America/Los_Angeles|Asia/Dhaka|'
+echo 'drop bill: no shared hours' | diff - out
+
+rest='send_times.Holiday { name: "rest", date: time.date(now) }'
+run_example -e 's|now + 48h|now + 20h|' -e "s|hours: \[daytime\]|&, holidays: [$rest]|"
+echo 'drop bill: holiday "rest" in region "US", on 2027-01-15' | diff - out
