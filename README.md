@@ -28,7 +28,8 @@ Add this folder to your project with `stet add FOLDER SCOPE/send_times`, and wri
 `import SCOPE/send_times`. Then call `send_times.schedule(request)`, as
 [demo/library.stet](demo/library.stet) does. It returns a plan for each customer, or fails with an
 `InvalidRequest`. [send_times.stet](send_times.stet) lists its types. A request's have the same
-fields as the JSON.
+fields as the JSON. A refusal's `Rule` prints in words, with its place, holiday or cap, as in
+`cap "one a day"`.
 
 ## A request
 [demo/request.json](demo/request.json) is a whole one. Fields in brackets may be left out.
@@ -103,7 +104,8 @@ The rules are applied in this order, and a refusal names the one that took away 
   all the rules checks that, around clock changes, in zones with odd offsets and to the microsecond.
 - That a refusal spells a zone's name as the request did.
 - That memory grows only with the size of the request and the zones that it names.
-- The example in demo/library.stet, and adding the library to another project.
+- Adding the library to another project, and running demo/library.stet there with only its import
+  changed. That covers the wording of each kind of refusal.
 
 If a request has several mistakes, nothing says which one is reported.
 

@@ -23,6 +23,22 @@ pub data FullCap { name: Text }
 
 pub Rule is Json { tag = :member("rule") }
 
+pub Rule is Shown {
+  fn text(self) -> Text {
+    match self {
+      :expired => "expired"
+      :quiet_hours(place) => {
+        zone = if place.zone is some(name) { ", zone {json.quote(name)}" } else { "" }
+        "quiet hours in region {json.quote(place.region)}{zone}"
+      }
+      :no_shared_hours => "no shared hours"
+      :holiday(day) =>
+        "holiday {json.quote(day.name)} in region {json.quote(day.region)}, on {day.date}"
+      :cap(cap) => "cap {json.quote(cap.name)}"
+    }
+  }
+}
+
 // Applies the rules in the order of `Rule`'s cases, and returns the one that takes away the last
 // time from `from` up to `until`. Returns none if some time is left.
 pub fn blocking_rule(

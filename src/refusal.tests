@@ -48,3 +48,8 @@ test "a cap that only delays the message isn't blamed" {
   expect rule_for([office("UTC")], 20h, caps) == :cap(FullCap { name: "daily" })
   expect rule_for([office("UTC")], 100h, caps) == :cap(FullCap { name: "weekly" })
 }
+
+test "a place whose zone has no name is put in words by its region" {
+  expect Rule.quiet_hours(QuietPlace { region: "US", zone: none }).text()
+    == `quiet hours in region "US"`
+}
