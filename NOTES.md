@@ -1,19 +1,7 @@
 # Notes
 
 ## Open questions about the spec
-- **Should a message wait for a digest?** The spec asks both for the earliest time and for merging.
-  Here the earliest time wins: a message joins a digest only if it can't go sooner alone.
-- **Should an urgent message wait so that another isn't refused?** Here it doesn't. Messages choose
-  in order of priority, so one with days to spare can take the last slot of one that then expires.
-- **What if the past contacts already break a cap?** They can't be undone, so they are accepted, and
-  nothing is added to any window that is full or over its cap.
-- **Do caps differ by region?** The spec ties only hours to regions. Here every cap applies to every
-  customer, and counts each customer apart.
-- **Is a microsecond fine enough?** Here it is. A request's finer digits are dropped, so a send can be
-  less than a microsecond ahead of a `not_before` or a cap that was written in nanoseconds. The
-  alternative is to refuse such a request.
-- **Should a period of `1m` be refused?** Here it's one minute. Someone who meant a month gets almost
-  no cap, and no warning. `1M`, `1mo` and `1 month` are refused.
+None.
 
 ## Rules that must always hold
 1. Nobody is contacted in quiet hours or on a holiday, in any of the time zones they might be in.
@@ -30,17 +18,25 @@
 ## Other rules
 - Hours, cap windows and a message's life include their start and leave out their end. So under a cap
   of one per 24h, two contacts may be exactly 24 hours apart.
-- Times and periods are exact to the microsecond, in a request and in what's printed.
+- Times and periods are exact to the microsecond, in a request and in what's printed. Finer digits are
+  dropped, so a send can be less than a microsecond ahead of a `not_before` or a cap that was written
+  in nanoseconds.
+- In a period, `m` is minutes, and there's no unit for a month: `1M`, `1mo` and `1 month` are refused.
 - A time outside the years 0 to 9999 in UTC is printed with a sign and six digits, as in `+010000`.
 - Hours can't wrap past midnight. Write them as two entries.
 - Hours follow the wall clock. Those that a clock change skips are lost, and those that it repeats
   come twice. A cap's period is elapsed time, in which a day is always 24 hours.
 - A holiday closes the whole local day of its one date, and doesn't recur.
 - A cap counts its channels together. A limit of 0 bans them.
+- Caps don't differ by region. Every cap applies to every customer, and counts each customer apart.
+- Past contacts that already break a cap are accepted. Nothing is added to a window that's full or over.
+- An urgent message doesn't wait so that another can go. So one with days to spare can take the last
+  slot of one that then expires.
 - If several places are quiet, or on holiday at once, a refusal names the first that's listed.
 - Only a cap spaces messages out. Without one, several can be scheduled for the same moment.
 - A past contact may be dated after `now`, for a send that's already booked. It counts against the
   caps, but no message merges into it.
+- A message doesn't wait for a digest if it can go sooner alone. On a tie, it joins the digest.
 - A digest has no size limit. A message never moves one that was decided ahead of it.
 - A contact takes no time, so a call may be scheduled just before the hours end.
 - One mistake makes the whole request invalid: an unknown field, region or zone, a customer with no

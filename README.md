@@ -48,6 +48,7 @@ fields as the JSON. A refusal's `Rule` prints in words, with its place, holiday 
 
 - A channel is `text`, `email` or `phone`. Without `channels` or `days`, a rule covers them all.
   Times are RFC 3339, with an offset.
+- In a period, `m` is minutes, so `1m` is one minute. Write a month as `30d`.
 - The zones `EST`, `MST`, `GMT` and `Factory` are refused as unknown, which makes the whole request
   invalid. The first three are often written for places that change their clocks, and `Factory` is no
   place. Name a place instead, such as `America/New_York`. Other fixed zones, such as `UTC`, `HST` and
@@ -69,7 +70,7 @@ The rules are applied in this order, and a refusal names the one that took away 
 | `holiday` | All the shared hours are on holidays. The first is named. |
 | `cap` | The named cap, with those listed before it, leaves no time. |
 
-[NOTES.md](NOTES.md) has the finer rules and the open questions.
+[NOTES.md](NOTES.md) has the finer rules and limits.
 
 ## What's proved and what's tested
 **Proved** of every call of the library ([send_times.stet](send_times.stet),

@@ -262,3 +262,17 @@ test "a digest name of spaces merges like any other" with scenarios {
     ]
   })
 }
+
+test "a period's m is minutes, and a month is written in days" with scenarios {
+  with_tool(() => {
+    for (per, second) in [("1m", "2027-07-15T13:01:00Z"), ("30d", "2027-08-14T13:00:00Z")] {
+      cap = "\{\"name\":\"c\",\"limit\":1,\"per\":\"{per}\"}"
+      expect bill_and_results(none, cap, "2027-09-01 00:00")
+        == scheduled_line("bill", "2027-07-15T13:00:00Z") + scheduled_line("results", second)
+    }
+
+    for month in ["1M", "1mo", "1 month"] {
+      expect complaint("7d", month).contains("must be a length of time above zero")
+    }
+  })
+}

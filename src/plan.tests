@@ -42,6 +42,13 @@ test "priority goes first, then the sooner expiry, then the order given" {
     ]
 }
 
+test "an urgent message doesn't wait so that another can go" {
+  urgent = Message { ..text("urgent", "2028-01-01 00:00"), priority: 1 }
+  decided = outcomes([cap_of("daily", 1, 24h)], [text("soon", "2027-01-07 00:00"), urgent])
+  expect decided[0] == ("urgent", scheduled("2027-01-06 09:00"))
+  expect decided[1].1 is :refused(:cap(_))
+}
+
 test "a cap that frees up at night waits for the morning" {
   past = [Contact { channel: :phone, at: utc("2027-01-05 22:00") }]
   expect outcomes([cap_of("daily", 1, 24h)], [text("a", "2027-02-01 00:00")], past)
