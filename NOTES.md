@@ -8,12 +8,17 @@ None.
 2. No rolling window holds more contacts than its cap, unless the past contacts alone put it over.
 3. Each message is scheduled, merged or refused exactly once.
 4. Nothing goes out before it's ready, or once it has expired.
-5. A message goes at the earliest time that the rules and the messages ahead of it leave, and is
-   refused only if they leave none.
+5. In a customer's first plan, which ignores `can_wait_until`, a message goes at the earliest time
+   that the rules and the messages ahead of it leave, and is refused only if they leave none.
 6. A digest really goes out, and holds only messages for one customer, channel and digest name.
    A message with no digest, or an empty one, never merges into another, and none merges into it.
-7. A refusal names the rule that blocked the message.
+7. A refusal names the rule that blocked the message. If any of the customer's messages was saved,
+   that's the rule that blocks it in the final plan, counting all its contacts.
 8. No request gets a plan if any customer's places name the zone `EST`, `MST`, `GMT` or `Factory`.
+9. Making room never loses a message: each that goes in the first plan goes in the final one.
+10. A message without `can_wait_until` keeps its time. One that's moved goes before its
+    `can_wait_until`, and only for a customer who gets more messages as a result.
+11. A message has `moved_from` just if it had a time in the first plan and ends with another.
 
 ## Other rules
 - Hours, cap windows and a message's life include their start and leave out their end. So under a cap
@@ -30,14 +35,17 @@ None.
 - A cap counts its channels together. A limit of 0 bans them.
 - Caps don't differ by region. Every cap applies to every customer, and counts each customer apart.
 - Past contacts that already break a cap are accepted. Nothing is added to a window that's full or over.
-- An urgent message doesn't wait so that another can go. So one with days to spare can take the last
-  slot of one that then expires.
+- An urgent message waits so that another can go only if it has `can_wait_until`. Without it, one
+  with days to spare can take the last slot of one that then expires.
 - If several places are quiet, or on holiday at once, a refusal names the first that's listed.
 - Only a cap spaces messages out. Without one, several can be scheduled for the same moment.
 - A past contact may be dated after `now`, for a send that's already booked. It counts against the
-  caps, but no message merges into it.
+  caps, but it never moves, and no message merges into it.
 - A message doesn't wait for a digest if it can go sooner alone. On a tie, it joins the digest.
-- A digest has no size limit. A message never moves one that was decided ahead of it.
+- A digest has no size limit. In the first plan, a message never moves one that was decided ahead of it.
+- `can_wait_until` only limits a move. A message may get a later time in the first plan, or as it's saved.
+- A message that's taken out has to get a time before its `can_wait_until`, even if that's the time it had.
+- A message that's taken out takes its earliest time, which may be sooner than the one it had.
 - A contact takes no time, so a call may be scheduled just before the hours end.
 - One mistake makes the whole request invalid: an unknown field, region or zone, a customer with no
   places, an empty list of channels or days, or a repeated region name, cap name, customer id or, for
