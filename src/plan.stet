@@ -21,6 +21,8 @@ pub data Message {
 
 pub Message is Json
 
+pub fn ready_time(message: Message, now: Moment) -> Moment { max(now, message.not_before else now) }
+
 pub type Outcome =
   | scheduled(at: Moment)
   | merged(at: Moment, into: Text)  // It goes in one contact with the scheduled message of this id.
@@ -105,9 +107,49 @@ fn decide(
     now,
   )
 
+  if choose(edit calendar, ledger, ahead, message, now) is some(outcome) { return outcome }
+
+  rule = blocking_rule(
+    edit calendar,
+    ledger,
+    message.channel,
+    ready_time(message, now),
+    message.expires,
+  ) else panic("a message with no permitted time is blocked by some rule")
+  :refused(rule)
+}
+
+// Gives the message its earliest time, alone or in a planned digest. Returns none if there's none.
+pub fn choose(
+  edit calendar: Calendar,
+  ledger: Ledger,
+  planned: [Decision],
+  message: Message,
+  now: Moment,
+) -> Outcome? {
+  claim identical(calendar.places, old calendar.places)
+  claim if result is some(outcome) {
+    outcome is not :refused(_)
+      and is_right(
+        Decision { message, outcome },
+        calendar.places,
+        ledger.caps,
+        ledger.contacts,
+        planned,
+        now,
+      )
+  }
+
+  claim if result is none {
+    every t: Moment {
+      not may_send(message, calendar.places, ledger.caps, ledger.contacts, now, t)
+        and not may_join(message, planned, now, t)
+    }
+  }
+
   channel = message.channel
-  ready = max(now, message.not_before else now)
-  digest = first_digest(ahead, message, ready)
+  ready = ready_time(message, now)
+  digest = first_digest(planned, message, ready)
 
   // A message goes alone only if that's sooner than its digest.
   until = digest?.at else message.expires
@@ -115,25 +157,22 @@ fn decide(
     return :scheduled(at)
   }
 
-  if digest is some(found) { return :merged(found.at, found.lead) }
-
-  rule = blocking_rule(edit calendar, ledger, channel, ready, message.expires)
-    else panic("a message with no permitted time is blocked by some rule")
-  :refused(rule)
+  found = try digest
+  :merged(found.at, found.lead)
 }
 
 // `lead` is the id of the scheduled message that the others go with.
 data Digest { at: Moment, lead: Text }
 
 // Returns the soonest contact that's already planned and that the message can share.
-fn first_digest(ahead: [Decision], message: Message, ready: Moment) -> Digest? {
+fn first_digest(planned: [Decision], message: Message, ready: Moment) -> Digest? {
   claim if result is some(digest) {
-    ready <= digest.at < message.expires and any lead in ahead {
+    ready <= digest.at < message.expires and any lead in planned {
       lead.message.id == digest.lead and can_carry(lead, message, digest.at)
     }
   }
 
-  claim every lead in ahead {
+  claim every lead in planned {
     every t: Moment {
       if ready <= t < (result?.at else message.expires) { not can_carry(lead, message, t) }
     }
@@ -143,7 +182,7 @@ fn first_digest(ahead: [Decision], message: Message, ready: Moment) -> Digest? {
   if message.digest is none or message.digest == "" { return none }
 
   var first: Digest? = none
-  for lead in ahead {
+  for lead in planned {
     :scheduled(at) = lead.outcome else continue
     is_sooner = ready <= at < (first?.at else message.expires)
     if is_sooner
