@@ -1,4 +1,4 @@
-// Decides what happens to each of one customer's messages.
+// Makes the first plan for one customer's messages, in which none waits for another.
 import json { Json }
 import ./calendar { Calendar, is_open }
 import ./caps { Cap, Contact }
@@ -17,6 +17,9 @@ pub data Message {
   not_before: Moment? = none,
   expires: Moment,       // It has to go before this.
   digest: Text? = none,  // Messages on one channel with the same name, if not "", can go as one.
+
+  // It may be moved to save another message, so long as it still goes before this.
+  can_wait_until: Moment? = none,
 }
 
 pub Message is Json

@@ -7,6 +7,7 @@ import ./caps { Cap, Contact }
 import ./place { Place }
 import ./plan { Decision, Message }
 import ./region { Region }
+import ./room
 
 part validity
 
@@ -95,8 +96,8 @@ pub fn schedule(request: Request) -> List<CustomerPlan> uses nothing {
       customer.places,
       () => Calendar.new(atlas.look_up(customer.places)),
     )
-    decisions =
-      plan.plan(edit calendar, request.caps, customer.past, customer.messages, request.now)
+    first = plan.plan(edit calendar, request.caps, customer.past, customer.messages, request.now)
+    decisions = room.make_room(edit calendar, request.caps, customer.past, first, request.now)
     plans.push(CustomerPlan { customer: customer.id, decisions })
   }
 

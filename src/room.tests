@@ -1,0 +1,133 @@
+import ./helpers { cap_of, daily, holiday, utc }
+import ./plan { Message }
+import ./region { Holiday, Region }
+import ./schedule { Customer, PlaceName, Request }
+
+// Reads a day and time in January 2027, such as "11 09:00".
+fn jan(text: Str) -> Moment { utc("2027-01-{text}") }
+
+fn jan_text(at: Moment) -> Text {
+  "{at}".trim_prefix("2027-01-").trim_suffix(":00.000Z").replace("T", " ")
+}
+
+const one_a_day = cap_of("daily", 1, 24h)
+const visit = Message { id: "visit", channel: :text, priority: 1, expires: jan("11 18:00") }
+
+const bill = Message {
+  id: "bill",
+  channel: :text,
+  priority: 3,
+  expires: jan("21 00:00"),
+  can_wait_until: jan("20 00:00"),
+}
+
+const card = Message { ..bill, id: "card", priority: 2 }
+
+fn describe(decision: Decision) -> Text {
+  outcome = match decision.outcome {
+    :scheduled(at) => jan_text(at)
+    :merged(at, into) => "{jan_text(at)} with {into}"
+    :refused(rule) => "{rule}"
+  }
+
+  "{decision.message.id} {outcome}"
+}
+
+// Plans for one customer at 09:00 on the 11th, with hours of 09:00 to 20:00.
+fn planned(
+  messages: List<Message>,
+  caps: List<Cap> = [one_a_day],
+  past: List<Contact> = [],
+  zones: List<Text> = ["UTC"],
+  holidays: List<Holiday> = [],
+) -> List<Text> {
+  places = zones.map(zone => PlaceName { region: "r", zone })
+  plans = schedule.schedule(Request {
+    now: jan("11 09:00"),
+    regions: [Region { name: "r", hours: [daily("09:00", "20:00")], holidays }],
+    caps,
+    customers: [Customer { id: "ann", places, past, messages }],
+  })
+
+  plans[0].decisions.map(describe)
+}
+
+test "a bill that can wait makes room for a visit, and otherwise stays" {
+  expect planned([bill, visit]) == ["bill 12 09:00", "visit 11 09:00"]
+  expect planned([bill]) == ["bill 11 09:00"]
+}
+
+test "a message moves only to a time before its can_wait_until and its expiry" {
+  stays = each(
+    Message { ..bill, can_wait_until: none },
+    Message { ..bill, can_wait_until: jan("10 00:00") },
+    Message { ..bill, can_wait_until: jan("12 09:00") },
+    Message { ..bill, expires: jan("12 09:00") },
+  )
+  expect planned([stays, visit]) == ["bill 11 09:00", `visit cap "daily"`]
+  expect planned([Message { ..bill, can_wait_until: jan("12 09:00") + 1s }, visit])
+    == ["bill 12 09:00", "visit 11 09:00"]
+}
+
+test "a moved message keeps to the hours and holidays of every place" {
+  zones: List<Text> = ["America/New_York", "America/Los_Angeles"]
+  expect planned([bill, visit], zones: zones, holidays: [holiday("rest", "2027-01-12")])
+    == ["bill 13 17:00", "visit 11 17:00"]
+}
+
+test "a past contact doesn't move, even if it's dated after now" {
+  expect planned([bill, visit], past: [Contact { channel: :text, at: jan("12 15:00") }])
+    == ["bill 13 15:00", "visit 11 09:00"]
+}
+
+fn in_digest(digest: Str, message: Message) -> Message { Message { ..message, digest } }
+
+test "a digest moves only if all of its messages can wait" {
+  expect planned([in_digest("money", bill), in_digest("money", card), visit])
+    == ["bill 12 09:00", "card 12 09:00 with bill", "visit 11 09:00"]
+
+  fixed = Message { ..card, can_wait_until: none }
+  expect planned([in_digest("money", bill), in_digest("money", fixed), visit])
+    == ["bill 11 09:00", "card 11 09:00 with bill", `visit cap "daily"`]
+}
+
+test "a moved message may join the digest of the one that it saves" {
+  later = Message { ..visit, not_before: jan("11 12:00") }
+  expect planned([in_digest("news", bill), in_digest("news", later)])
+    == ["bill 11 12:00 with visit", "visit 11 12:00"]
+}
+
+test "a refused message may join a saved one, with nothing more moved" {
+  refill = Message { ..visit, id: "refill", priority: 0 }
+  expect planned([bill, in_digest("news", visit), in_digest("news", refill)])
+    == ["bill 12 09:00", "visit 11 09:00", "refill 11 09:00 with visit"]
+}
+
+test "a moved message goes around the other contacts" {
+  expect planned([bill, card, visit]) == ["bill 13 09:00", "card 12 09:00", "visit 11 09:00"]
+}
+
+test "two contacts are never taken out together" {
+  expect planned([bill, card, Message { ..visit, not_before: jan("11 12:00") }])
+    == ["bill 11 09:00", "card 12 09:00", `visit cap "daily"`]
+}
+
+test "contacts are tried in reverse turn order" {
+  caps: List<Cap> = [cap_of("daily", 2, 24h)]
+  expect planned([bill, card, visit], caps) == ["bill 11 09:00", "card 12 09:00", "visit 11 09:00"]
+  expect planned([bill, Message { ..card, can_wait_until: jan("12 00:00") }, visit], caps)
+    == ["bill 12 09:00", "card 11 09:00", "visit 11 09:00"]
+}
+
+test "after a save, the earlier refusals are tried again" {
+  lab = Message {
+    id: "lab",
+    channel: :text,
+    priority: 2,
+    not_before: jan("12 12:00"),
+    expires: jan("12 15:00"),
+  }
+
+  expect planned([Message { ..bill, not_before: jan("11 15:00") }, card, visit, lab])
+    == ["bill 13 15:00", "lab 12 12:00", "card 14 15:00", "visit 11 09:00"]
+}
