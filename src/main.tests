@@ -137,6 +137,7 @@ data Printed {
   at: Moment? = none,
   into: Text? = none,
   blocked_by: Rule? = none,
+  moved_from: Moment? = none,
 }
 
 Printed is Json
@@ -154,7 +155,12 @@ test "the command prints just what the library decides" (seed: Int) with scenari
   request = random_request(seed, :odd)
   decided = schedule.schedule(request).flat_map(
     planned => planned.decisions.map(
-      decision => (planned.customer, decision.message.id, some(decision.outcome))
+      decision => (
+        planned.customer,
+        decision.message.id,
+        some(decision.outcome),
+        decision.moved_from,
+      )
     )
   )
 
@@ -162,7 +168,8 @@ test "the command prints just what the library decides" (seed: Int) with scenari
     run = run_command("", input: json.encode(request))
     expect run.exit_code == 0 and run.stderr == ""
     printed = run.stdout.lines().map(line => json.decode_strict<Printed>(line))
-    expect printed.map(line => (line.customer, line.message, line.outcome())) == decided
+    expect printed.map(line => (line.customer, line.message, line.outcome(), line.moved_from))
+      == decided
   })
 }
 
@@ -182,6 +189,7 @@ test "a time after the year 9999 in UTC is printed as it is" with scenarios {
 test "every decision reads back from its line" (decision: Decision) {
   printed = json.decode_strict<Printed>(report.line("ann", decision))
   expect printed.message == decision.message.id and printed.outcome() == decision.outcome
+  expect printed.moved_from == decision.moved_from
 }
 
 // Runs a request at 20:30 on a July evening in New York, with hours of 09:00 to 20:00.
@@ -273,6 +281,55 @@ test "a period's m is minutes, and a month is written in days" with scenarios {
 
     for month in ["1M", "1mo", "1 month"] {
       expect complaint("7d", month).contains("must be a length of time above zero")
+    }
+  })
+}
+
+const make_room_demo: [u8] = embed "../demo/make_room.json"
+
+test "a moved message's line ends with the time that it had" with scenarios {
+  request = make_room_demo.utf8_lossy()
+  with_tool(() => {
+    expect run_command("", input: request).stdout.lines() == [
+      `{"customer":"ann","message":"bill","status":"scheduled",`
+        + `"at":"2027-01-12T09:00:00Z","moved_from":"2027-01-11T09:00:00Z"}`,
+      scheduled_line("visit", "2027-01-11T09:00:00Z").trim_end(),
+    ]
+
+    in_one_digest = request
+      .replace(`"text",`, `"text", "digest": "news",`)
+      .replace(`"visit",`, `"visit", "not_before": "2027-01-11T12:00:00Z",`)
+    expect run_command("", input: in_one_digest).stdout.lines() == [
+      `{"customer":"ann","message":"bill","status":"merged",`
+        + `"at":"2027-01-11T12:00:00Z","into":"visit","moved_from":"2027-01-11T09:00:00Z"}`,
+      scheduled_line("visit", "2027-01-11T12:00:00Z").trim_end(),
+    ]
+  })
+}
+
+// Runs the demo of making room, with this JSON as the bill's `can_wait_until`.
+fn run_waiting_until(value: Str) -> CommandResult {
+  run_command("", input: make_room_demo.utf8_lossy().replace(`"2027-01-20T00:00:00Z"`, value))
+}
+
+test "can_wait_until is any time with an offset, or null" with scenarios {
+  with_tool(() => {
+    for value in [`"soon"`, `""`, `"2027-01-20T00:00:00"`] {
+      run = run_waiting_until(value)
+      expect run.exit_code == 1 and run.stdout == ""
+      expect run.stderr.contains("can_wait_until")
+        and run.stderr.contains("must be a date and time")
+    }
+
+    for (value, moves) in [
+      ("null", false),
+      (`"0000-01-01T00:00:00Z"`, false),
+      (`"2027-01-12T04:00:00-05:00"`, false),
+      (`"2027-01-12T04:00:00.000001-05:00"`, true),
+      (`"9999-12-31T23:59:59Z"`, true),
+    ] {
+      run = run_waiting_until(value)
+      expect run.exit_code == 0 and run.stdout.contains("moved_from") == moves
     }
   })
 }

@@ -39,7 +39,11 @@ pub fn Outcome.time(self) -> Moment? {
   }
 }
 
-pub data Decision { message: Message, outcome: Outcome }
+pub data Decision {
+  message: Message,
+  outcome: Outcome,
+  moved_from: Moment? = none,  // Its time in the first plan, if it ends with a different one.
+}
 
 // Whether `a` chooses its time before `b` does.
 fn goes_ahead(a: Message, b: Message) -> Bool {

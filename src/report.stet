@@ -13,6 +13,7 @@ data Line {
   at: Text? = none,
   into: Text? = none,
   blocked_by: Rule? = none,
+  moved_from: Text? = none,
 }
 
 Line is Json
@@ -25,11 +26,12 @@ fn time_text(at: Moment) -> Text {
 
 pub fn line(customer: Str, decision: Decision) -> Text {
   message = decision.message.id
-  fields = match decision.outcome {
+  var fields = match decision.outcome {
     :scheduled(at) => Line { customer, message, status: :scheduled, at: time_text(at) }
     :merged(at, into) => Line { customer, message, status: :merged, at: time_text(at), into }
     :refused(rule) => Line { customer, message, status: :refused, blocked_by: rule }
   }
 
+  fields.moved_from = decision.moved_from.map(time_text)
   json.encode(fields) + "\n"
 }

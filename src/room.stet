@@ -20,6 +20,13 @@ pub fn make_room(
     decisions = save_one(edit calendar, history, decisions, now) else break
   }
 
+  for turn, before in first {
+    edit decision = decisions[turn]
+    if decision.outcome.time() != before.outcome.time() {
+      decision.moved_from = before.outcome.time()
+    }
+  }
+
   decisions
 }
 

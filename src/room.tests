@@ -30,7 +30,8 @@ fn describe(decision: Decision) -> Text {
     :refused(rule) => "{rule}"
   }
 
-  "{decision.message.id} {outcome}"
+  moved = if decision.moved_from is some(at) { ", was {jan_text(at)}" } else { "" }
+  "{decision.message.id} {outcome}{moved}"
 }
 
 // Plans for one customer at 09:00 on the 11th, with hours of 09:00 to 20:00.
@@ -53,7 +54,7 @@ fn planned(
 }
 
 test "a bill that can wait makes room for a visit, and otherwise stays" {
-  expect planned([bill, visit]) == ["bill 12 09:00", "visit 11 09:00"]
+  expect planned([bill, visit]) == ["bill 12 09:00, was 11 09:00", "visit 11 09:00"]
   expect planned([bill]) == ["bill 11 09:00"]
 }
 
@@ -66,25 +67,25 @@ test "a message moves only to a time before its can_wait_until and its expiry" {
   )
   expect planned([stays, visit]) == ["bill 11 09:00", `visit cap "daily"`]
   expect planned([Message { ..bill, can_wait_until: jan("12 09:00") + 1s }, visit])
-    == ["bill 12 09:00", "visit 11 09:00"]
+    == ["bill 12 09:00, was 11 09:00", "visit 11 09:00"]
 }
 
 test "a moved message keeps to the hours and holidays of every place" {
   zones: List<Text> = ["America/New_York", "America/Los_Angeles"]
   expect planned([bill, visit], zones: zones, holidays: [holiday("rest", "2027-01-12")])
-    == ["bill 13 17:00", "visit 11 17:00"]
+    == ["bill 13 17:00, was 11 17:00", "visit 11 17:00"]
 }
 
 test "a past contact doesn't move, even if it's dated after now" {
   expect planned([bill, visit], past: [Contact { channel: :text, at: jan("12 15:00") }])
-    == ["bill 13 15:00", "visit 11 09:00"]
+    == ["bill 13 15:00, was 11 09:00", "visit 11 09:00"]
 }
 
 fn in_digest(digest: Str, message: Message) -> Message { Message { ..message, digest } }
 
 test "a digest moves only if all of its messages can wait" {
   expect planned([in_digest("money", bill), in_digest("money", card), visit])
-    == ["bill 12 09:00", "card 12 09:00 with bill", "visit 11 09:00"]
+    == ["bill 12 09:00, was 11 09:00", "card 12 09:00 with bill, was 11 09:00", "visit 11 09:00"]
 
   fixed = Message { ..card, can_wait_until: none }
   expect planned([in_digest("money", bill), in_digest("money", fixed), visit])
@@ -94,17 +95,18 @@ test "a digest moves only if all of its messages can wait" {
 test "a moved message may join the digest of the one that it saves" {
   later = Message { ..visit, not_before: jan("11 12:00") }
   expect planned([in_digest("news", bill), in_digest("news", later)])
-    == ["bill 11 12:00 with visit", "visit 11 12:00"]
+    == ["bill 11 12:00 with visit, was 11 09:00", "visit 11 12:00"]
 }
 
 test "a refused message may join a saved one, with nothing more moved" {
   refill = Message { ..visit, id: "refill", priority: 0 }
   expect planned([bill, in_digest("news", visit), in_digest("news", refill)])
-    == ["bill 12 09:00", "visit 11 09:00", "refill 11 09:00 with visit"]
+    == ["bill 12 09:00, was 11 09:00", "visit 11 09:00", "refill 11 09:00 with visit"]
 }
 
 test "a moved message goes around the other contacts" {
-  expect planned([bill, card, visit]) == ["bill 13 09:00", "card 12 09:00", "visit 11 09:00"]
+  expect planned([bill, card, visit])
+    == ["bill 13 09:00, was 11 09:00", "card 12 09:00", "visit 11 09:00"]
 }
 
 test "two contacts are never taken out together" {
@@ -114,9 +116,10 @@ test "two contacts are never taken out together" {
 
 test "contacts are tried in reverse turn order" {
   caps: List<Cap> = [cap_of("daily", 2, 24h)]
-  expect planned([bill, card, visit], caps) == ["bill 11 09:00", "card 12 09:00", "visit 11 09:00"]
+  expect planned([bill, card, visit], caps)
+    == ["bill 11 09:00", "card 12 09:00, was 11 09:00", "visit 11 09:00"]
   expect planned([bill, Message { ..card, can_wait_until: jan("12 00:00") }, visit], caps)
-    == ["bill 12 09:00", "card 11 09:00", "visit 11 09:00"]
+    == ["bill 12 09:00, was 11 09:00", "card 11 09:00", "visit 11 09:00"]
 }
 
 test "after a save, the earlier refusals are tried again" {
@@ -128,6 +131,10 @@ test "after a save, the earlier refusals are tried again" {
     expires: jan("12 15:00"),
   }
 
-  expect planned([Message { ..bill, not_before: jan("11 15:00") }, card, visit, lab])
-    == ["bill 13 15:00", "lab 12 12:00", "card 14 15:00", "visit 11 09:00"]
+  expect planned([Message { ..bill, not_before: jan("11 15:00") }, card, visit, lab]) == [
+    "bill 13 15:00, was 11 15:00",
+    "lab 12 12:00",
+    "card 14 15:00, was 12 15:00",
+    "visit 11 09:00",
+  ]
 }
