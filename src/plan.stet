@@ -97,10 +97,11 @@ pub fn plan(
   decisions
 }
 
-fn decide(
+// Returns the message's choice, or else the rule that leaves it none.
+pub fn decide(
   edit calendar: Calendar,
   ledger: Ledger,
-  ahead: [Decision],
+  planned: [Decision],
   message: Message,
   now: Moment,
 ) -> Outcome {
@@ -110,11 +111,11 @@ fn decide(
     calendar.places,
     ledger.caps,
     ledger.contacts,
-    ahead,
+    planned,
     now,
   )
 
-  if choose(edit calendar, ledger, ahead, message, now) is some(outcome) { return outcome }
+  if choose(edit calendar, ledger, planned, message, now) is some(outcome) { return outcome }
 
   rule = blocking_rule(
     edit calendar,

@@ -20,14 +20,32 @@ pub fn make_room(
     decisions = save_one(edit calendar, history, decisions, now) else break
   }
 
-  for turn, before in first {
-    edit decision = decisions[turn]
-    if decision.outcome.time() != before.outcome.time() {
-      decision.moved_from = before.outcome.time()
+  explain(edit calendar, ledger_after(history, decisions), first, decisions, now)
+}
+
+// Returns the plan with each moved message's first time, and the rule that now blocks each refusal.
+fn explain(
+  edit calendar: Calendar,
+  ledger: Ledger,
+  first: [Decision],
+  decisions: [Decision],
+  now: Moment,
+) -> List<Decision> {
+  var explained = List<Decision>()
+  for turn, decision in decisions {
+    // Only the caps depend on the other contacts.
+    outcome = if is_capped(decision) {
+      plan.decide(edit calendar, ledger, decisions, decision.message, now)
+    } else {
+      decision.outcome
     }
+
+    first_time = first[turn].outcome.time()
+    moved_from = if outcome.time() == first_time { none } else { first_time }
+    explained.push(Decision { message: decision.message, outcome, moved_from })
   }
 
-  decisions
+  explained
 }
 
 // Returns the plan with one more message in it, which is the first that can be saved.

@@ -138,3 +138,27 @@ test "after a save, the earlier refusals are tried again" {
     "visit 11 09:00",
   ]
 }
+
+test "a refusal names the cap that blocks it in the final plan, if any message was saved" {
+  caps: List<Cap> = [one_a_day, cap_of("weekly", 1, 168h)]
+  at_noon = Message { ..bill, not_before: jan("11 12:00") }
+  sale = Message {
+    id: "sale",
+    channel: :text,
+    not_before: jan("12 09:00"),
+    expires: jan("12 10:00"),
+  }
+
+  expect planned([at_noon, visit, sale], caps)
+    == ["bill 18 09:00, was 11 12:00", "visit 11 09:00", `sale cap "weekly"`]
+  expect planned([Message { ..at_noon, can_wait_until: none }, visit, sale], caps)
+    == ["bill 11 12:00", `visit cap "daily"`, `sale cap "daily"`]
+}
+
+test "if nothing is saved, a refusal counts only the contacts ahead of it" {
+  caps: List<Cap> = [cap_of("daily", 2, 24h), Cap { ..cap_of("texts", 1, 24h), channels: [:text] }]
+  stuck = Message { ..bill, can_wait_until: jan("12 00:00") }
+  news = Message { ..visit, id: "news", channel: :email, priority: 0 }
+  expect planned([stuck, visit, news], caps)
+    == ["bill 11 09:00", `visit cap "texts"`, "news 11 09:00"]
+}
