@@ -2,7 +2,7 @@
 import json { Json }
 import server/scenarios { CommandResult, run_command, start_command }
 import ./helpers { utc }
-import ./model { random_request }
+import ./model { crowded_request, random_request }
 import ./plan { Decision, Message, Outcome }
 import ./refusal { Rule }
 
@@ -152,7 +152,7 @@ fn Printed.outcome(self) -> Outcome? {
 }
 
 test "the command prints just what the library decides" (seed: Int) with scenarios {
-  request = random_request(seed, :odd)
+  request = each(random_request(seed, :odd), crowded_request(seed, :odd))
   decided = schedule.schedule(request).flat_map(
     planned => planned.decisions.map(
       decision => (

@@ -6,7 +6,7 @@ import tzdata
 import zone { LocalTime }
 import ./caps { Cap, Contact, Period }
 import ./channel { Channel }
-import ./helpers { utc }
+import ./helpers { daily, utc }
 import ./place { Place }
 import ./plan { Decision, Message, Outcome }
 import ./refusal { ClosedDay, FullCap, QuietPlace, Rule }
@@ -130,31 +130,110 @@ fn times_to_try(
   times
 }
 
+fn contacts_in(past: [Contact], decisions: [Decision]) -> List<Contact> {
+  var contacts = copy past
+  for decision in decisions {
+    if decision.outcome is :scheduled(at) {
+      contacts.push(Contact { channel: decision.message.channel, at })
+    }
+  }
+
+  contacts
+}
+
+// What stays the same while one customer's messages choose.
+data Setting { request: Request, places: List<Place>, past: List<Contact>, turns: List<Message> }
+
+fn Setting.choose(self, decisions: [Decision], message: Message) -> Decision {
+  contacts = contacts_in(@past, decisions)
+  fresh = times_to_try(@request, @places, contacts, message)
+  var outcome = alone(@places, @request.caps, contacts, message.channel, fresh)
+  for at in fresh {
+    lead = decisions.first_where(
+      lead => lead.outcome == :scheduled(at)
+        and lead.message.channel == message.channel
+        and lead.message.digest is not none
+        and lead.message.digest != ""
+        and lead.message.digest == message.digest
+    )
+    if lead is some(found) { outcome = :merged(at, found.message.id) }
+    if lead is not none or outcome == :scheduled(at) { break }
+  }
+
+  Decision { message, outcome }
+}
+
+fn outcome_in(decisions: [Decision], message: Message) -> Outcome? {
+  decisions.first_where(decision => decision.message == message)?.outcome
+}
+
+// `going` holds just the messages that have a time, in any order.
+fn Setting.try_contact(
+  self,
+  going: [Decision],
+  refused: Message,
+  lead: Message,
+) -> List<Decision>? {
+  some(:scheduled(at)) = outcome_in(going, lead) else return none
+  contact =
+    @turns.filter(message => message == lead or outcome_in(going, message) == :merged(at, lead.id))
+  if contact.any(message => message.can_wait_until is none) { return none }
+
+  var trial = going.filter(decision => not contact.has(decision.message))
+  trial.push(@choose(trial, refused))
+  _ = try outcome_in(trial, refused)?.time()
+  for message in contact {
+    decision = @choose(trial, message)
+    (time, limit) = (try decision.outcome.time(), try message.can_wait_until)
+    if not (time < limit) { return none }
+    trial.push(decision)
+  }
+
+  trial
+}
+
+fn Setting.save_first(self, first: [Decision], going: [Decision]) -> List<Decision>? {
+  for refused in first {
+    if refused.outcome is not :refused(:cap(_)) { continue }
+    if outcome_in(going, refused.message) is not none { continue }
+
+    again = @choose(going, refused.message)
+    if again.outcome is not :refused(_) { return going + [again] }
+    for lead in reverse @turns {
+      if @try_contact(going, refused.message, lead) is some(trial) { return trial }
+    }
+  }
+
+  none
+}
+
 fn model(request: Request, customer: Customer) -> CustomerPlan {
   places = customer.places.map(name => Place {
     region: Frozen.of(request.regions.filter(region => region.name == name.region)[0]),
     zone: Frozen.of(tzdata.load(name.zone) else panic("the test's zones exist")),
   })
 
-  var contacts = copy customer.past, decisions = List<Decision>()
-  for message in customer.messages.sorted_by(message => (-message.priority, message.expires)) {
-    fresh = times_to_try(request, places, contacts, message)
-    var outcome = alone(places, request.caps, contacts, message.channel, fresh)
-    for at in fresh {
-      lead = decisions.first_where(
-        lead => lead.outcome == :scheduled(at)
-          and lead.message.channel == message.channel
-          and lead.message.digest is not none
-          and lead.message.digest != ""
-          and lead.message.digest == message.digest
-      )
-      if lead is some(found) { outcome = :merged(at, found.message.id) }
-      if lead is not none or outcome == :scheduled(at) { break }
-    }
+  turns = customer.messages.sorted_by(message => (-message.priority, message.expires))
+  setting = Setting { request, places, past: customer.past, turns }
+  var first = List<Decision>()
+  for message in turns { first.push(setting.choose(first, message)) }
 
-    if outcome is :scheduled(at) { contacts.push(Contact { channel: message.channel, at }) }
-    decisions.push(Decision { message, outcome })
+  var going = first.filter(decision => decision.outcome is not :refused(_)), saves = 0
+  while setting.save_first(first, going) is some(more) {
+    going = more
+    saves += 1
   }
+
+  if saves == 0 {
+    return CustomerPlan { customer: customer.id, decisions: first }
+  }
+
+  decisions = first.map(before => {
+    outcome = outcome_in(going, before.message) else return setting.choose(going, before.message)
+    var decision = Decision { message: before.message, outcome }
+    if before.outcome.time() is some(at) and outcome.time() != at { decision.moved_from = at }
+    decision
+  })
 
   CustomerPlan { customer: customer.id, decisions }
 }
@@ -266,7 +345,62 @@ pub fn random_request(seed: Int, grain: Grain) -> Request {
   })
 
   customers = ["ann", "bob", "cy"].map(id => random_customer(edit rng, id, places, now, grain))
-  Request { now, regions, caps, customers }
+  patient = with_waits(edit rng, random_customer(edit rng, "di", places, now, grain), now, grain)
+  Request { now, regions, caps, customers: customers + [patient] }
+}
+
+// Lets most of the customer's messages wait, some until a time that's past or after they expire.
+fn with_waits(edit rng: Rng, take customer: Customer, now: Moment, grain: Grain) -> Customer {
+  for edit message in customer.messages {
+    if rng.chance(0.85) {
+      message.can_wait_until = now + (rng.below(60) - 2) * 6 * step + nudge(edit rng, grain)
+    }
+  }
+
+  customer
+}
+
+// One customer, with long hours and tight caps, whose short-lived messages tend to choose last.
+pub fn crowded_request(seed: Int, grain: Grain) -> Request {
+  var rng = random.new(seed)
+  now = utc("{pick(edit rng, dates)} 00:00") + rng.below(48) * step + nudge(edit rng, grain)
+  var region = random_region(edit rng, "north", now, grain)
+  region.hours.push(daily("06:00", "22:00"))
+  caps = List.filled_by(1 + rng.below(2), n => Cap {
+    name: "cap {n}",
+    limit: 1 + n + rng.below(2),
+    per: Period { length: (1 + n + rng.below(2)) * 24 * step + nudge(edit rng, grain) },
+    channels: if rng.chance(0.7) { [:text, :email] } else { [:text] },
+  })
+
+  messages = List.filled_by(4 + rng.below(7), n => {
+    is_brief = rng.chance(0.5)
+    ready = now + rng.below(if is_brief { 20 } else { 10 }) * 3 * step + nudge(edit rng, grain)
+    Message {
+      id: "message {n}",
+      channel: if rng.chance(0.85) { :text } else { :email },
+      priority: rng.below(3) - Int(is_brief),
+      not_before: ready,
+      expires: ready + (1 + rng.below(if is_brief { 3 } else { 30 })) * 6 * step,
+      digest: if is_brief and rng.chance(0.5) {
+        ""
+      } else {
+        pick(edit rng, ["a", "a", "a", "b", ""])
+      },
+    }
+  })
+
+  customer = Customer {
+    id: "ann",
+    places: [PlaceName { region: "north", zone: pick(edit rng, zones) }],
+    past: List.filled_by(rng.below(2), _ => Contact {
+      channel: :text,
+      at: now + (rng.below(200) - 50) * step,
+    }),
+    messages,
+  }
+
+  Request { now, regions: [region], caps, customers: [with_waits(edit rng, customer, now, grain)] }
 }
 
 fn kind_of(outcome: Outcome) -> Str {
@@ -303,4 +437,48 @@ test "the random requests often reach every kind of outcome" {
   }
 
   expect counts.size == 7 and counts.all((_, count) => count >= 20)
+}
+
+test "the library agrees with the model on making room" (seed: Int, grain: Grain) {
+  expect_agreement(crowded_request(seed, grain))
+}
+
+fn kind_of_change(before: Decision, after: Decision) -> Text {
+  way = match (before.outcome.time(), after.outcome.time()) {
+    (some(first), some(last)) if first < last => "later"
+    (some(first), some(last)) if first > last => "sooner"
+    else => "unmoved"
+  }
+
+  "{kind_of(before.outcome)} to {kind_of(after.outcome)}, {way}"
+}
+
+// Some changes are too rare to leave to chance, so the library picks out the requests to compare.
+test "the model agrees on each kind of change that making room brings" {
+  var counts = Map<Text, Int>()
+  for seed in 0..20_000 {
+    request = crowded_request(seed, :half_hours)
+    var impatient = copy request
+    for edit message in impatient.customers[0].messages { message.can_wait_until = none }
+    first = schedule.schedule(impatient)[0].decisions
+    for turn, decision in schedule.schedule(request)[0].decisions {
+      if decision.outcome == first[turn].outcome { continue }
+      kind = kind_of_change(first[turn], decision)
+      if (counts.get(kind) else 0) < 20 { expect_agreement(request) }
+      counts.increment(kind)
+    }
+  }
+
+  expect counts.keys().sorted() == [
+    "cap to cap, unmoved",
+    "cap to merged, unmoved",
+    "cap to scheduled, unmoved",
+    "merged to merged, later",
+    "merged to merged, sooner",
+    "merged to scheduled, later",
+    "merged to scheduled, sooner",
+    "scheduled to merged, later",
+    "scheduled to merged, sooner",
+    "scheduled to scheduled, later",
+  ]
 }

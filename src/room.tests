@@ -162,3 +162,40 @@ test "if nothing is saved, a refusal counts only the contacts ahead of it" {
   expect planned([stuck, visit, news], caps)
     == ["bill 11 09:00", `visit cap "texts"`, "news 11 09:00"]
 }
+
+fn brief(id: Str, from: Str, until: Str) -> Message {
+  Message { ..visit, id, not_before: jan(from), expires: jan(until) }
+}
+
+test "a moved digest can split, and a message can move to a sooner time" {
+  evening = Message { ..bill, not_before: jan("11 19:00") }
+  lab = brief("lab", "12 10:00", "12 12:00")
+  expect planned([in_digest("money", evening), in_digest("money", card), lab])
+    == ["bill 13 10:00, was 11 19:00", "card 11 09:00, was 11 19:00", "lab 12 10:00"]
+}
+
+test "a message that moves twice gives its time in the first plan" {
+  late = Message { ..bill, not_before: jan("11 15:00") }
+  expect planned([late, visit, brief("lab", "12 12:00", "12 15:00")])
+    == ["bill 13 12:00, was 11 15:00", "visit 11 09:00", "lab 12 12:00"]
+}
+
+test "a saved message may be moved by a later try, and has no moved_from" {
+  // The bill takes 19:00, and then makes room for the card at noon on the 11th. The past contact
+  // sends it on to the 14th, which leaves the 12th for the card when that makes room in turn.
+  evening = Message { ..bill, not_before: jan("11 19:00") }
+  noon = Message { ..card, not_before: jan("11 12:00"), expires: jan("12 12:00") }
+  expect planned([evening, noon, visit], past: [Contact { channel: :text, at: jan("13 10:00") }])
+    == ["bill 14 10:00, was 11 19:00", "card 12 09:00", "visit 11 09:00"]
+}
+
+test "can_wait_until doesn't limit a message that isn't moved" {
+  overdue = Message { ..visit, can_wait_until: jan("10 00:00") }
+  expect planned([overdue]) == ["visit 11 09:00"]
+  expect planned([bill, overdue]) == ["bill 12 09:00, was 11 09:00", "visit 11 09:00"]
+}
+
+test "a contact on another channel makes room too" {
+  expect planned([Message { ..bill, channel: :phone }, visit])
+    == ["bill 12 09:00, was 11 09:00", "visit 11 09:00"]
+}
