@@ -1,4 +1,4 @@
-// What a plan promises, and the terms that it uses. All of this is for proofs, and never runs.
+// What a first plan promises, and the terms that it uses. This is for proofs, and never runs.
 part of plan
 
 pub spec fn is_right_plan(
@@ -20,7 +20,10 @@ pub spec fn is_right_plan(
   pesters_nobody = every cap in caps { is_kept(cap, past, contacts_after(past, decisions)) }
   merges_nothing_unasked = every decision in decisions { is_merged_by_choice(decision, decisions) }
 
+  moves_nothing = every decision in decisions { decision.moved_from is none }
+
   decides_each_once
+    and moves_nothing
     and is_in_order(decided, messages)
     and each_is_right
     and wakes_nobody

@@ -1,8 +1,12 @@
 // Saves messages that a cap refused in a customer's first plan, by moving others that can wait.
-import ./calendar { Calendar }
+import ./calendar { Calendar, is_open }
 import ./caps { Cap, Contact }
 import ./ledger { Ledger }
-import ./plan { Decision }
+import ./place { Place }
+import ./plan { Decision, contacts_after }
+import ./refusal { is_to_blame }
+
+part fairness, proofs/room
 
 // Returns the final plan. It's in the same order as the first, so a message's index is its turn.
 pub fn make_room(
@@ -12,27 +16,65 @@ pub fn make_room(
   take first: List<Decision>,
   now: Moment,
 ) -> List<Decision> {
+  proved require keeps_rules(first, calendar.places, caps, past, now)
+  proved require every decision in first {
+    decision.moved_from is none and is_settled(decision, calendar.places, now)
+  }
+
+  claim identical(calendar.places, old calendar.places)
+  claim is_right_final_plan(result, first, calendar.places, caps, past, now)
+
   if first.all(decision => decision.message.can_wait_until is none) { return first }
 
   history = Ledger.new(caps, past)
   var decisions = save_one(edit calendar, history, first, now) else return first
   loop {
+    decreases refusals(decisions)
+    invariant keeps_rules(decisions, calendar.places, caps, past, now)
+    invariant is_no_worse(first, decisions) and refusals(decisions) < refusals(first)
+
     decisions = save_one(edit calendar, history, decisions, now) else break
   }
 
-  explain(edit calendar, ledger_after(history, decisions), first, decisions, now)
+  explain(edit calendar, history, first, decisions, now)
 }
 
 // Returns the plan with each moved message's first time, and the rule that now blocks each refusal.
 fn explain(
   edit calendar: Calendar,
-  ledger: Ledger,
+  history: Ledger,
   first: [Decision],
   decisions: [Decision],
   now: Moment,
 ) -> List<Decision> {
+  proved require keeps_rules(decisions, calendar.places, history.caps, history.contacts, now)
+  proved require is_no_worse(first, decisions)
+  proved require every decision in decisions {
+    is_stuck(decision, decisions, calendar.places, history.caps, history.contacts, now)
+      and is_settled(decision, calendar.places, now)
+  }
+
+  claim identical(calendar.places, old calendar.places)
+  claim sends_the_same(decisions, result)
+  claim keeps_rules(result, calendar.places, history.caps, history.contacts, now)
+  claim refusals(result) <= refusals(decisions)
+  claim every turn, decision in result {
+    reports_move(first[turn], decision)
+      and is_rightly_refused(decision, result, calendar.places, history.caps, history.contacts, now)
+  }
+
+  ledger = ledger_after(history, decisions)
   var explained = List<Decision>()
   for turn, decision in decisions {
+    invariant explained.size == turn
+    invariant every i, done in explained {
+      goes_alike(decisions[i], done) and reports_move(first[i], done)
+    }
+
+    invariant every done in explained {
+      is_rightly_refused(done, decisions, calendar.places, history.caps, history.contacts, now)
+    }
+
     // Only the caps depend on the other contacts.
     outcome = if is_capped(decision) {
       plan.decide(edit calendar, ledger, decisions, decision.message, now)
@@ -43,8 +85,19 @@ fn explain(
     first_time = first[turn].outcome.time()
     moved_from = if outcome.time() == first_time { none } else { first_time }
     explained.push(Decision { message: decision.message, outcome, moved_from })
+    proof settled_refusal_stands(
+      explained[turn],
+      decisions,
+      calendar.places,
+      history.caps,
+      history.contacts,
+      now,
+    )
   }
 
+  proof explaining_changes_nothing(
+    decisions, explained, calendar.places, history.caps, history.contacts, now,
+  )
   explained
 }
 
@@ -55,16 +108,44 @@ fn save_one(
   decisions: [Decision],
   now: Moment,
 ) -> List<Decision>? {
+  proved require keeps_rules(decisions, calendar.places, history.caps, history.contacts, now)
+  claim identical(calendar.places, old calendar.places)
+  claim if result is some(saved) {
+    keeps_rules(saved, calendar.places, history.caps, history.contacts, now)
+      and is_no_worse(decisions, saved)
+      and refusals(saved) < refusals(decisions)
+  }
+
+  claim if result is none {
+    every decision in decisions {
+      is_stuck(decision, decisions, calendar.places, history.caps, history.contacts, now)
+    }
+  }
+
   if not decisions.any(is_capped) { return none }
 
   ledger = ledger_after(history, decisions)
   movable = movable_contacts(decisions)
   for turn, refused in decisions {
+    invariant every tried in decisions[..turn] {
+      is_stuck(tried, decisions, calendar.places, history.caps, history.contacts, now)
+    }
+
     if not is_capped(refused) { continue }
 
     if plan.choose(edit calendar, ledger, decisions, refused.message, now) is some(outcome) {
       var saved = copy decisions
       saved[turn].outcome = outcome
+      proof placing_keeps_rules(
+        decisions,
+        turn,
+        saved[turn],
+        calendar.places,
+        history.caps,
+        history.contacts,
+        ledger.contacts,
+        now,
+      )
       return saved
     }
 
@@ -88,20 +169,47 @@ fn try_moving(
   refused: Size,
   now: Moment,
 ) -> List<Decision>? {
+  proved require refused < decisions.size and is_capped(decisions[refused])
+  proved require keeps_rules(decisions, calendar.places, history.caps, history.contacts, now)
+  claim identical(calendar.places, old calendar.places)
+  claim if result is some(saved) {
+    keeps_rules(saved, calendar.places, history.caps, history.contacts, now)
+      and is_no_worse(decisions, saved)
+      and refusals(saved) < refusals(decisions)
+  }
+
   // The contact's messages count as refused until they've chosen again.
   var trial = copy decisions
   for edit decision in trial {
     if lead_of(decision) == lead { decision.outcome = decisions[refused].outcome }
   }
 
+  proof taking_out_keeps_rules(
+    lead, decisions, trial, calendar.places, history.caps, history.contacts, now,
+  )
+
+  spec past = history.contacts
   var ledger = ledger_after(history, trial)
-  _ = try give_time(edit calendar, edit ledger, edit trial, refused, now)
+  _ = try give_time(edit calendar, edit ledger, edit trial, refused, now, proof_only(past))
   for turn, decision in decisions {
+    invariant keeps_rules(trial, calendar.places, history.caps, past, now)
+    invariant ledger.caps == history.caps
+      and loads_match(ledger.contacts, contacts_after(past, trial))
+    invariant trial.size == decisions.size and trial[refused].outcome is not :refused(_)
+    invariant every i, before in decisions {
+      if i >= turn and lead_of(before) == lead {
+        trial[i].message == before.message and trial[i].outcome is :refused(_)
+      } else {
+        is_no_worse_off(before, trial[i])
+      }
+    }
+
     if lead_of(decision) != lead { continue }
-    at = try give_time(edit calendar, edit ledger, edit trial, turn, now)
+    at = try give_time(edit calendar, edit ledger, edit trial, turn, now, proof_only(past))
     if at >= try decision.message.can_wait_until { return none }
   }
 
+  proof count_falls(decisions, trial, decision => decision.outcome is :refused(_))
   trial
 }
 
@@ -112,9 +220,29 @@ fn give_time(
   edit decisions: List<Decision>,
   turn: Size,
   now: Moment,
+  past: ProofOnly<List<Contact>>,
 ) -> Moment? {
+  proved require turn < decisions.size and decisions[turn].outcome is :refused(_)
+  proved require keeps_rules(decisions, calendar.places, ledger.caps, past, now)
+  proved require loads_match(ledger.contacts, contacts_after(past, decisions))
+  claim identical(calendar.places, old calendar.places) and ledger.caps == old ledger.caps
+  claim keeps_rules(decisions, calendar.places, ledger.caps, past, now)
+  claim loads_match(ledger.contacts, contacts_after(past, decisions))
+  claim decisions.size == old decisions.size
+  claim decisions == (old decisions).with_item_at(turn, decisions[turn])
+  claim decisions[turn].message == old decisions[turn].message
+    and decisions[turn].outcome.time() == result
+
   message = decisions[turn].message
   outcome = try plan.choose(edit calendar, ledger, decisions, message, now)
+  proof {
+    placed = Decision { ..decisions[turn], outcome }
+    placing_adds_contact(decisions, turn, placed, past, ledger.contacts)
+    placing_keeps_rules(
+      decisions, turn, placed, calendar.places, ledger.caps, past, ledger.contacts, now,
+    )
+  }
+
   if outcome is :scheduled(at) { ledger.add(Contact { channel: message.channel, at }) }
   decisions[turn].outcome = outcome
   decisions[turn].outcome.time()
@@ -122,8 +250,14 @@ fn give_time(
 
 // Adds the plan's contacts to the past ones.
 fn ledger_after(history: Ledger, decisions: [Decision]) -> Ledger {
+  claim result.caps == history.caps
+  claim result.contacts == contacts_after(history.contacts, decisions)
+
   var ledger = history
-  for decision in decisions {
+  for turn, decision in decisions {
+    invariant ledger.caps == history.caps
+    invariant ledger.contacts == contacts_after(history.contacts, decisions[..turn])
+
     if decision.outcome is :scheduled(at) {
       ledger.add(Contact { channel: decision.message.channel, at })
     }

@@ -96,20 +96,46 @@ pub fn schedule(request: Request) -> List<CustomerPlan> uses nothing {
       customer.places,
       () => Calendar.new(atlas.look_up(customer.places)),
     )
-    first = plan.plan(edit calendar, request.caps, customer.past, customer.messages, request.now)
-    decisions = room.make_room(edit calendar, request.caps, customer.past, first, request.now)
+    decisions = plan_for(edit calendar, request, customer)
     plans.push(CustomerPlan { customer: customer.id, decisions })
   }
 
   plans
 }
 
+fn plan_for(edit calendar: Calendar, request: Request, customer: Customer) -> List<Decision> {
+  claim identical(calendar.places, old calendar.places)
+  claim is_right_for(result, calendar.places, request, customer)
+  claim is_permutation(result.map(decision => decision.message), customer.messages)
+
+  first = plan.plan(edit calendar, request.caps, customer.past, customer.messages, request.now)
+  proof room.first_plan_keeps_rules(
+    first, calendar.places, request.caps, customer.past, customer.messages, request.now,
+  )
+  room.make_room(edit calendar, request.caps, customer.past, first, request.now)
+}
+
 // Whether this is a right plan for the customer, in the places that the request names for them.
 pub spec fn serves(planned: CustomerPlan, request: Request, customer: Customer) -> Bool {
   planned.customer == customer.id and any places: Places {
     are_named(places, request.regions, customer.places)
-      and plan.is_right_plan(
-        planned.decisions, places, request.caps, customer.past, customer.messages, request.now,
+      and is_right_for(planned.decisions, places, request, customer)
+  }
+}
+
+// Whether these decisions come from making room in a right first plan.
+pub spec fn is_right_for(
+  decisions: [Decision],
+  places: [Place],
+  request: Request,
+  customer: Customer,
+) -> Bool {
+  opaque
+
+  any first: List<Decision> {
+    plan.is_right_plan(first, places, request.caps, customer.past, customer.messages, request.now)
+      and room.is_right_final_plan(
+        decisions, first, places, request.caps, customer.past, request.now,
       )
   }
 }

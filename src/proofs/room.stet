@@ -1,0 +1,297 @@
+// Why a plan keeps the rules as its contacts are taken out and put in.
+part of room
+
+// Whether the later plan is fair to each message, and leaves its remaining refusals as they were.
+spec fn is_no_worse(before: [Decision], after: [Decision]) -> Bool {
+  after.size == before.size
+    and every turn, decision in after { is_no_worse_off(before[turn], decision) }
+}
+
+spec fn is_no_worse_off(before: Decision, after: Decision) -> Bool {
+  is_fair(before, after) and (after.outcome is not :refused(_) or after.outcome == before.outcome)
+}
+
+spec fn counts_against(decision: Decision, cap: Cap, start: Moment) -> Bool {
+  decision.outcome is :scheduled(at)
+    and cap.channels.has(decision.message.channel)
+    and cap.window_holds(start, at)
+}
+
+spec fn planned_load(cap: Cap, decisions: [Decision], start: Moment) -> Int {
+  decisions.count(decision => counts_against(decision, cap, start))
+}
+
+// Whether the two lists of contacts fill every window alike, whatever their order.
+spec fn loads_match(a: [Contact], b: [Contact]) -> Bool {
+  opaque
+
+  every cap: Cap {
+    every start: Moment { cap.load(a, start) == cap.load(b, start) }
+  }
+}
+
+proof fn load_adds_up(cap: Cap, past: [Contact], decisions: [Decision], start: Moment) {
+  claim cap.load(contacts_after(past, decisions), start)
+    == cap.load(past, start) + planned_load(cap, decisions, start)
+
+  if decisions.size > 0 {
+    load_adds_up(cap, past, decisions[..decisions.size - 1], start)
+  }
+}
+
+proof fn count_falls(before: [Decision], after: [Decision], passes: fn(Decision) -> Bool) {
+  require after.size == before.size
+  require every turn, decision in after { passes(before[turn]) or not passes(decision) }
+  claim after.count(passes) <= before.count(passes)
+  claim every turn, decision in after {
+    if passes(before[turn]) and not passes(decision) { after.count(passes) < before.count(passes) }
+  }
+
+  if after.size > 0 {
+    count_falls(before[..after.size - 1], after[..after.size - 1], passes)
+  }
+}
+
+spec fn is_taken_out(lead: Str, before: [Decision], after: [Decision]) -> Bool {
+  after.size == before.size and every turn, decision in after {
+    decision.message == before[turn].message
+      and if lead_of(before[turn]) == lead {
+        decision.outcome is :refused(_)
+      } else {
+        decision == before[turn]
+      }
+  }
+}
+
+proof fn taking_out_keeps_rules(
+  lead: Str,
+  before: [Decision],
+  after: [Decision],
+  places: [Place],
+  caps: [Cap],
+  past: [Contact],
+  now: Moment,
+) {
+  require keeps_rules(before, places, caps, past, now), is_taken_out(lead, before, after)
+  claim keeps_rules(after, places, caps, past, now)
+
+  unfold keeps_rules(before, places, caps, past, now)
+  unfold keeps_rules(after, places, caps, past, now)
+  prove every decision in after { plan.is_polite(decision, places, now) }
+  prove every turn, decision in after { is_carried(decision, after) } by {
+    prove is_carried(before[turn], before)
+  }
+
+  prove every cap in caps {
+    every start: Moment {
+      cap.load(contacts_after(past, after), start) <= cap.load(contacts_after(past, before), start)
+    }
+  } by {
+    load_adds_up(cap, past, before, start)
+    load_adds_up(cap, past, after, start)
+    count_falls(before, after, decision => counts_against(decision, cap, start))
+  }
+}
+
+// A message that had no time adds its own contact, if it's scheduled, and changes no other.
+proof fn placing_adds_contact(
+  before: [Decision],
+  turn: Int,
+  placed: Decision,
+  past: [Contact],
+  contacts: [Contact],
+) {
+  require 0 <= turn < before.size, before[turn].outcome is :refused(_)
+  require loads_match(contacts, contacts_after(past, before))
+  claim loads_match(
+    contacts_after(contacts, [placed]),
+    contacts_after(past, before.with_item_at(turn, placed)),
+  )
+
+  after = before.with_item_at(turn, placed)
+  unfold loads_match(contacts, contacts_after(past, before))
+  prove every cap: Cap {
+    every start: Moment {
+      cap.load(contacts_after(contacts, [placed]), start)
+        == cap.load(contacts_after(past, after), start)
+    }
+  } by {
+    load_adds_up(cap, past, before, start)
+    load_adds_up(cap, past, after, start)
+    load_adds_up(cap, contacts, [placed], start)
+  }
+}
+
+proof fn placing_keeps_rules(
+  before: [Decision],
+  turn: Int,
+  placed: Decision,
+  places: [Place],
+  caps: [Cap],
+  past: [Contact],
+  contacts: [Contact],
+  now: Moment,
+) {
+  require 0 <= turn < before.size, before[turn].outcome is :refused(_)
+  require keeps_rules(before, places, caps, past, now)
+  require loads_match(contacts, contacts_after(past, before))
+  require plan.is_right(placed, places, caps, contacts, before, now)
+  claim keeps_rules(before.with_item_at(turn, placed), places, caps, past, now)
+
+  after = before.with_item_at(turn, placed)
+  unfold keeps_rules(before, places, caps, past, now)
+  unfold keeps_rules(after, places, caps, past, now)
+  placing_adds_contact(before, turn, placed, past, contacts)
+  prove plan.is_polite(placed, places, now)
+  prove is_carried(placed, before)
+  prove every decision in after { plan.is_polite(decision, places, now) }
+  prove every decision in after { is_carried(decision, after) } by {
+    prove is_carried(decision, before)
+  }
+
+  prove every cap in caps { plan.is_kept(cap, past, contacts_after(past, after)) } by {
+    prove plan.is_kept(cap, past, contacts)
+    prove plan.is_kept(cap, past, contacts_after(contacts, [placed]))
+  }
+}
+
+// If a cap refused the message, it has no time in this plan with nothing moved.
+spec fn is_stuck(
+  decision: Decision,
+  decisions: [Decision],
+  places: [Place],
+  caps: [Cap],
+  past: [Contact],
+  now: Moment,
+) -> Bool {
+  decision.outcome is not :refused(:cap(_)) or every t: Moment {
+    not plan.may_send(decision.message, places, caps, contacts_after(past, decisions), now, t)
+      and not plan.may_join(decision.message, decisions, now, t)
+  }
+}
+
+proof fn settled_refusal_stands(
+  decision: Decision,
+  decisions: [Decision],
+  places: [Place],
+  caps: [Cap],
+  past: [Contact],
+  now: Moment,
+) {
+  require keeps_rules(decisions, places, caps, past, now)
+  claim if is_settled(decision, places, now) and not is_capped(decision) {
+    is_rightly_refused(decision, decisions, places, caps, past, now)
+  }
+
+  unfold keeps_rules(decisions, places, caps, past, now)
+  unfold is_settled(decision, places, now)
+  unfold is_rightly_refused(decision, decisions, places, caps, past, now)
+  if is_settled(decision, places, now)
+      and not is_capped(decision)
+      and decision.outcome is :refused(rule) {
+    message = decision.message
+    prove is_to_blame(
+      rule,
+      places,
+      caps,
+      contacts_after(past, decisions),
+      message.channel,
+      max(now, message.not_before else now),
+      message.expires,
+    )
+    prove every t: Moment {
+      not (plan.is_fresh(message, now, t) and is_open(places, message.channel, t))
+    }
+
+    prove every t: Moment { not plan.may_join(message, decisions, now, t) }
+  }
+}
+
+spec fn goes_alike(a: Decision, b: Decision) -> Bool {
+  a.message == b.message
+    and (a.outcome == b.outcome or (a.outcome is :refused(_) and b.outcome is :refused(_)))
+}
+
+spec fn sends_the_same(before: [Decision], after: [Decision]) -> Bool {
+  after.size == before.size and every turn, decision in after { goes_alike(before[turn], decision) }
+}
+
+proof fn same_contacts(before: [Decision], after: [Decision], past: [Contact]) {
+  require sends_the_same(before, after)
+  claim contacts_after(past, after) == contacts_after(past, before)
+
+  if after.size > 0 {
+    same_contacts(before[..after.size - 1], after[..after.size - 1], past)
+  }
+}
+
+proof fn explaining_changes_nothing(
+  before: [Decision],
+  after: [Decision],
+  places: [Place],
+  caps: [Cap],
+  past: [Contact],
+  now: Moment,
+) {
+  require sends_the_same(before, after), keeps_rules(before, places, caps, past, now)
+  require every decision in after {
+    is_rightly_refused(decision, before, places, caps, past, now)
+  }
+
+  claim keeps_rules(after, places, caps, past, now) and refusals(after) <= refusals(before)
+  claim every decision in after { is_rightly_refused(decision, after, places, caps, past, now) }
+
+  unfold keeps_rules(before, places, caps, past, now)
+  unfold keeps_rules(after, places, caps, past, now)
+  same_contacts(before, after, past)
+  count_falls(before, after, decision => decision.outcome is :refused(_))
+  prove every turn, decision in after { plan.is_polite(decision, places, now) } by {
+    prove plan.is_polite(before[turn], places, now)
+  }
+
+  prove every turn, decision in after { is_carried(decision, after) } by {
+    prove is_carried(before[turn], before)
+  }
+
+  prove every decision in after {
+    is_rightly_refused(decision, after, places, caps, past, now)
+  } by {
+    unfold is_rightly_refused(decision, before, places, caps, past, now)
+    unfold is_rightly_refused(decision, after, places, caps, past, now)
+    prove every t: Moment {
+      if plan.may_join(decision.message, after, now, t) {
+        plan.may_join(decision.message, before, now, t)
+      }
+    }
+  }
+}
+
+pub proof fn first_plan_keeps_rules(
+  first: [Decision],
+  places: [Place],
+  caps: [Cap],
+  past: [Contact],
+  messages: [plan.Message],
+  now: Moment,
+) {
+  require plan.is_right_plan(first, places, caps, past, messages, now)
+  claim keeps_rules(first, places, caps, past, now)
+  claim every decision in first {
+    decision.moved_from is none and is_settled(decision, places, now)
+  }
+
+  unfold keeps_rules(first, places, caps, past, now)
+  prove every turn, decision in first {
+    is_carried(decision, first) and is_settled(decision, places, now)
+  } by {
+    unfold is_settled(decision, places, now)
+    prove plan.is_right(
+      decision,
+      places,
+      caps,
+      contacts_after(past, first[..turn]),
+      first[..turn],
+      now,
+    )
+  }
+}
