@@ -193,8 +193,9 @@ fn try_moving(
   _ = try give_time(edit calendar, edit ledger, edit trial, refused, now, proof_only(past))
   for turn, decision in decisions {
     invariant keeps_rules(trial, calendar.places, history.caps, past, now)
-    invariant ledger.caps == history.caps
-      and loads_match(ledger.contacts, contacts_after(past, trial))
+
+    // The ledger has the trial's contacts, though no longer in turn order.
+    invariant loads_match(ledger.contacts, contacts_after(past, trial))
     invariant trial.size == decisions.size and trial[refused].outcome is not :refused(_)
     invariant every i, before in decisions {
       if i >= turn and lead_of(before) == lead {

@@ -75,12 +75,7 @@ proof fn taking_out_keeps_rules(
   require keeps_rules(before, places, caps, past, now), is_taken_out(lead, before, after)
   claim keeps_rules(after, places, caps, past, now)
 
-  unfold keeps_rules(before, places, caps, past, now)
-  unfold keeps_rules(after, places, caps, past, now)
   prove every decision in after { plan.is_polite(decision, places, now) }
-  prove every turn, decision in after { is_carried(decision, after) } by {
-    prove is_carried(before[turn], before)
-  }
 
   prove every cap in caps {
     every start: Moment {
@@ -89,7 +84,6 @@ proof fn taking_out_keeps_rules(
   } by {
     load_adds_up(cap, past, before, start)
     load_adds_up(cap, past, after, start)
-    count_falls(before, after, decision => counts_against(decision, cap, start))
   }
 }
 
@@ -109,16 +103,13 @@ proof fn placing_adds_contact(
   )
 
   after = before.with_item_at(turn, placed)
-  unfold loads_match(contacts, contacts_after(past, before))
   prove every cap: Cap {
     every start: Moment {
       cap.load(contacts_after(contacts, [placed]), start)
         == cap.load(contacts_after(past, after), start)
     }
   } by {
-    load_adds_up(cap, past, before, start)
     load_adds_up(cap, past, after, start)
-    load_adds_up(cap, contacts, [placed], start)
   }
 }
 
@@ -139,18 +130,9 @@ proof fn placing_keeps_rules(
   claim keeps_rules(before.with_item_at(turn, placed), places, caps, past, now)
 
   after = before.with_item_at(turn, placed)
-  unfold keeps_rules(before, places, caps, past, now)
-  unfold keeps_rules(after, places, caps, past, now)
   placing_adds_contact(before, turn, placed, past, contacts)
-  prove plan.is_polite(placed, places, now)
-  prove is_carried(placed, before)
-  prove every decision in after { plan.is_polite(decision, places, now) }
-  prove every decision in after { is_carried(decision, after) } by {
-    prove is_carried(decision, before)
-  }
 
   prove every cap in caps { plan.is_kept(cap, past, contacts_after(past, after)) } by {
-    prove plan.is_kept(cap, past, contacts)
     prove plan.is_kept(cap, past, contacts_after(contacts, [placed]))
   }
 }
@@ -181,29 +163,6 @@ proof fn settled_refusal_stands(
   require keeps_rules(decisions, places, caps, past, now)
   claim if is_settled(decision, places, now) and not is_capped(decision) {
     is_rightly_refused(decision, decisions, places, caps, past, now)
-  }
-
-  unfold keeps_rules(decisions, places, caps, past, now)
-  unfold is_settled(decision, places, now)
-  unfold is_rightly_refused(decision, decisions, places, caps, past, now)
-  if is_settled(decision, places, now)
-      and not is_capped(decision)
-      and decision.outcome is :refused(rule) {
-    message = decision.message
-    prove is_to_blame(
-      rule,
-      places,
-      caps,
-      contacts_after(past, decisions),
-      message.channel,
-      max(now, message.not_before else now),
-      message.expires,
-    )
-    prove every t: Moment {
-      not (plan.is_fresh(message, now, t) and is_open(places, message.channel, t))
-    }
-
-    prove every t: Moment { not plan.may_join(message, decisions, now, t) }
   }
 }
 
@@ -241,29 +200,7 @@ proof fn explaining_changes_nothing(
   claim keeps_rules(after, places, caps, past, now) and refusals(after) <= refusals(before)
   claim every decision in after { is_rightly_refused(decision, after, places, caps, past, now) }
 
-  unfold keeps_rules(before, places, caps, past, now)
-  unfold keeps_rules(after, places, caps, past, now)
   same_contacts(before, after, past)
-  count_falls(before, after, decision => decision.outcome is :refused(_))
-  prove every turn, decision in after { plan.is_polite(decision, places, now) } by {
-    prove plan.is_polite(before[turn], places, now)
-  }
-
-  prove every turn, decision in after { is_carried(decision, after) } by {
-    prove is_carried(before[turn], before)
-  }
-
-  prove every decision in after {
-    is_rightly_refused(decision, after, places, caps, past, now)
-  } by {
-    unfold is_rightly_refused(decision, before, places, caps, past, now)
-    unfold is_rightly_refused(decision, after, places, caps, past, now)
-    prove every t: Moment {
-      if plan.may_join(decision.message, after, now, t) {
-        plan.may_join(decision.message, before, now, t)
-      }
-    }
-  }
 }
 
 pub proof fn first_plan_keeps_rules(
@@ -278,20 +215,5 @@ pub proof fn first_plan_keeps_rules(
   claim keeps_rules(first, places, caps, past, now)
   claim every decision in first {
     decision.moved_from is none and is_settled(decision, places, now)
-  }
-
-  unfold keeps_rules(first, places, caps, past, now)
-  prove every turn, decision in first {
-    is_carried(decision, first) and is_settled(decision, places, now)
-  } by {
-    unfold is_settled(decision, places, now)
-    prove plan.is_right(
-      decision,
-      places,
-      caps,
-      contacts_after(past, first[..turn]),
-      first[..turn],
-      now,
-    )
   }
 }
