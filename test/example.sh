@@ -44,3 +44,11 @@ echo 'drop bill: no shared hours' | diff - out
 rest='send_times.Holiday { name: "rest", date: time.date(now) }'
 run_example -e 's|now + 48h|now + 20h|' -e "s|hours: \[daytime\]|&, holidays: [$rest]|"
 echo 'drop bill: holiday "rest" in region "US", on 2027-01-15' | diff - out
+
+# A caller can let a message wait, and read the time that it was moved from.
+run_example -e 's|now + 48h }|now + 48h, can_wait_until: now + 48h }|' -e "s|messages: \[|&$sale, |" \
+  -e 's|at {at}|&, first {decision.moved_from else at}|'
+diff - out <<'END'
+send bill at 2027-01-16T17:00:00.000Z, first 2027-01-15T17:00:00.000Z
+send sale at 2027-01-15T17:00:00.000Z, first 2027-01-15T17:00:00.000Z
+END
