@@ -3,7 +3,8 @@
 A Stet library, with a small command, that chooses when customer reminders may go out. Give it
 allowed hours, holidays, rolling caps, past contacts and pending messages. Each message comes back
 **scheduled** at its earliest permitted time, **merged** into a digest, or **refused** with the rule
-that blocked it. It sends nothing, keeps nothing and doesn't read the clock.
+that blocked it. A message that can wait may be moved to [make room](#making-room) for one that can't.
+The library sends nothing, keeps nothing and doesn't read the clock.
 
 ## The command
 
@@ -44,7 +45,7 @@ fields as the JSON. A refusal's `Rule` prints in words, with its place, holiday 
 | customer | `id`, `places`, [`past`], [`messages`] |
 | place | `region` (its name), `zone` (an IANA name) |
 | past contact | `channel`, `at` |
-| message | `id`, `channel`, `expires`, [`priority`] (0), [`not_before`], [`digest`] (a name) |
+| message | `id`, `channel`, `expires`, [`priority`] (0), [`not_before`], [`digest`] (a name), [`can_wait_until`] |
 
 - A channel is `text`, `email` or `phone`. Without `channels` or `days`, a rule covers them all.
   Times are RFC 3339, with an offset.
@@ -72,6 +73,37 @@ The rules are applied in this order, and a refusal names the one that took away 
 
 [NOTES.md](NOTES.md) has the finer rules and limits.
 
+## Making room
+A message's `can_wait_until` is a time that means "move me to save another message, so long as I
+still go before this". Any time is accepted, and it never extends `expires`. A message without it
+never moves.
+
+In [demo/make_room.json](demo/make_room.json), the cap is one a day. The bill would take the 11th,
+which is the visit's only day, but it has `"can_wait_until": "2027-01-20T00:00:00Z"`:
+
+    {"customer":"ann","message":"bill","status":"scheduled","at":"2027-01-12T09:00:00Z","moved_from":"2027-01-11T09:00:00Z"}
+    {"customer":"ann","message":"visit","status":"scheduled","at":"2027-01-11T09:00:00Z"}
+
+Each customer's **first plan** is made as above, ignoring `can_wait_until`. The order in which their
+messages choose is **turn order**. Then each message that a cap refused is tried, in that order:
+1. It chooses again with nothing moved, and is saved if it gets a time.
+2. Otherwise each movable contact is tried, in reverse turn order. A contact is a scheduled message
+   and those merged into it, and is movable if they all have `can_wait_until`. Past contacts never move.
+3. The contact is taken out. The refused message chooses, and then the contact's messages do, in turn
+   order. That's kept if the refused one gets a time, and each of the others gets one strictly before
+   its own `can_wait_until`.
+
+Here a message counts every contact in the plan, and may join any of its digests. So a moved digest
+can split or join another, and a merged message may be listed before the one that it goes with. After
+each save, the tries start again from the first message that's still refused, until none can be saved.
+
+- **Two contacts are never taken out together.** A message that needs two to move at once stays refused.
+- Nothing else moves, even if an earlier time has come free.
+- A message that ends with another time than it had in the first plan has that first time as
+  `moved_from`, on its line and in the library's `Decision`.
+- If any of a customer's messages was saved, their remaining refusals name the rule that blocks each
+  in the final plan. Otherwise they get the first plan as it is.
+
 ## What's proved and what's tested
 **Proved** of every call of the library ([send_times.stet](send_times.stet),
 [src/schedule.stet](src/schedule.stet), [src/validity.stet](src/validity.stet)):
@@ -82,29 +114,39 @@ The rules are applied in this order, and a refusal names the one that took away 
 - Each customer gets one plan, in the request's order.
 
 **Proved** of every plan that it returns ([src/promises.stet](src/promises.stet),
-[src/blame.stet](src/blame.stet)):
+[src/fairness.stet](src/fairness.stet), [src/blame.stet](src/blame.stet)):
 - Whatever goes out is in allowed hours and off holidays in all of the customer's places, is ready,
   and hasn't expired.
 - Those hours and holidays go by the date, weekday and time that the zone library gives for the
   place ([src/place.stet](src/place.stet)). That library's dates end at the years 0 and 9999.
 - No rolling window holds more contacts than its cap, unless the past contacts alone put it over, and
   then nothing is added to it.
-- Each message is decided exactly once, by higher priority, then sooner expiry, then the order given.
-- Each gets the earliest time that the rules and the messages ahead of it leave, and is refused only
-  if they leave none.
+- Each message is decided exactly once, and they're listed by higher priority, then sooner expiry,
+  then the order given.
+- In the first plan, each gets the earliest time that the rules and the messages ahead of it leave,
+  and is refused only if they leave none.
+- A customer gets exactly the first plan, unless one of their messages has `can_wait_until` and more
+  of their messages go than in that plan.
+- Each message that goes in the first plan still goes, either at the same time or before its
+  `can_wait_until`. It has `moved_from` just if its time changed, and that's its first time. No other
+  message has it.
 - A merged message goes with a scheduled one of the same customer, channel, digest name and time. So
   a message with no digest, or an empty one, never merges into another, and none merges into it.
 - A refusal names a rule that took away the last time, as in the table above, and a place, holiday or
-  cap that really did so.
+  cap that really did so. If a message was saved, that counts all of the final plan's contacts, and
+  no refused message has a time left in that plan, alone or in a digest.
 
 **Only tested:**
+- That a message is saved whenever the steps above can save it, which contact moves, and just which
+  times the saved and moved messages end with. Examples and a slow model check those.
 - The proofs start at the library's `Request` and stop at its plans. Reading the JSON (with its
   defaults, times and periods), printing the lines, the wording of errors and the exit codes are
   tested by examples, and by comparing the command with the library on random requests.
 - Which one is named when several places are quiet, or several holidays fall at once. A slow model of
   all the rules checks that, around clock changes, in zones with odd offsets and to the microsecond.
 - That a refusal spells a zone's name as the request did.
-- That memory grows only with the size of the request and the zones that it names.
+- That memory grows only with the size of the request and the zones that it names. For requests that
+  make room, it was only measured by hand.
 - Adding the library to another project, and running demo/library.stet there with only its import
   changed. That covers the wording of each kind of refusal.
 
@@ -117,7 +159,20 @@ empty. The command reports a breach as an invalid request. In a caller's own cod
 **Trusted:** the claims of Stet's own libraries, and the tz database that's built into the program.
 Rebuild with a newer one when a country changes its clocks.
 
-**Speed:** 100,000 customers with 5 messages each take about a second and 200 MB. The work grows with
+**Speed:** 100,000 customers with 5 messages each take about a second and 250 MB. The work grows with
 the square of one customer's messages: 20,000 for one customer took 4 to 7 seconds, and 2,000 took 2
 seconds where the places share hours for only a few weeks a year. If a message expires in the year
 9999, places that never share hours cost about 15 ms, once for each such list of places and channel.
+
+Making room adds no tries for a customer with no `can_wait_until`, or with no message that a cap
+refused. Otherwise, before each save and after the last, every refused message may try every movable
+contact, and each try goes over all of that customer's messages and past contacts. So at worst the
+work grows with about the fourth power of one customer's messages. With `can_wait_until` on every
+message, 100,000 customers with 5 messages each took about 2 seconds. One customer, with half of
+their messages refused at first, took:
+
+| Messages | If all can be saved | If the first half of those can't be |
+|-|-|-|
+| 100 | 0.02 s | 0.4 s |
+| 200 | 0.15 s | 7 s |
+| 400 | 1.3 s | 110 s |
