@@ -1,7 +1,10 @@
 # Notes
 
 ## Open questions about the spec
-None.
+- Which rule should a refusal name when a message has allowed times, but `send_every` puts no run in
+  them? The ticket doesn't say, and none of the old rules would be true of it (rule 7). So it names a
+  new one, `no_run`, which is applied after holidays and before caps. A caller that matches on every
+  case of `Rule` needs one more arm.
 
 ## Rules that must always hold
 1. Nobody is contacted in quiet hours or on a holiday, in any of the time zones they might be in.
@@ -19,6 +22,9 @@ None.
 10. A message without `can_wait_until` keeps its time. One that's moved goes before its
     `can_wait_until`, and only for a customer who gets more messages as a result.
 11. A message has `moved_from` just if it had a time in the first plan and ends with another.
+12. With `send_every`, every message that goes out does so at one of the sender's runs, and each
+    `moved_from` is a run too. The runs are among the rules that 5 and 7 speak of.
+13. Without `send_every`, no message waits for a run or is refused for lack of one.
 
 ## Other rules
 - Hours, cap windows and a message's life include their start and leave out their end. So under a cap
@@ -47,6 +53,10 @@ None.
 - A message that's taken out has to get a time before its `can_wait_until`, even if that's the time it had.
 - A message that's taken out takes its earliest time, which may be sooner than the one it had.
 - A contact takes no time, so a call may be scheduled just before the hours end.
+- No time in a request is rounded to a run. A past contact counts from when it's dated, and a run at
+  the very moment of `expires`, of `can_wait_until` or of the hours' end is too late.
+- `send_every` goes by its length, however it's written, so `120s` and `1d` are accepted. `null` is the
+  same as leaving it out.
 - One mistake makes the whole request invalid: an unknown field, region or zone, a customer with no
   places, an empty list of channels or days, or a repeated region name, cap name, customer id or, for
   one customer, message id.
