@@ -1,8 +1,11 @@
 // Finds the times that are allowed in every place where a customer might be.
 //
-// Each search covers `from` up to, but not including, `until`.
+// Each search covers `from` up to, but not including, `until`. One that's given a `send_every`
+// finds only times at which the sender runs.
+import ./caps { Period }
 import ./channel { Channel }
 import ./place { Place }
+import ./runs { idle_until, is_run }
 
 part proofs/calendar
 
@@ -13,16 +16,20 @@ const week = 7 * 24h
 
 data Span { from: Moment, until: Moment }
 
-// A channel, and each place's offset from UTC in seconds.
-data Clocks { channel: Channel, offsets: List<Int> }
+// What a search looks for: a run in the hours that the places share for a channel.
+data Goal { channel: Channel, send_every: Period? = none }
 
-// Places may share no hours for months or forever, so a calendar remembers what it has searched.
+// A goal, and each place's offset from UTC in seconds.
+data Clocks { goal: Goal, offsets: List<Int> }
+
+// Places may share no hours, or none with a run, for months or forever. So a calendar remembers
+// what it has searched.
 pub type Calendar {
   pub readonly places: Places,
-  longest_quiet: Map<Channel, Span> = Map(),  // The longest wait for shared hours so far.
-  never_shared: Set<Clocks> = Set(),          // With these, a whole week had no shared hours.
+  longest_quiet: Map<Goal, Span> = Map(),  // The longest wait for each goal so far.
+  never_shared: Set<Clocks> = Set(),       // With these, the goal wasn't met for a whole week.
 }
-  claim every channel, span in @longest_quiet { is_quiet(@places, channel, span) }
+  claim every goal, span in @longest_quiet { is_quiet(@places, goal, span) }
   claim every clocks in @never_shared { never_shares(@places, clocks) }
 
 pub fn Calendar.new(take places: Places) -> Calendar { Calendar { places } }
@@ -31,9 +38,13 @@ pub spec fn is_in_hours(places: [Place], channel: Channel, at: Moment) -> Bool {
   every place in places { place.is_in_hours(channel, at) }
 }
 
-spec fn is_quiet(places: [Place], channel: Channel, span: Span) -> Bool {
+spec fn meets(places: [Place], goal: Goal, at: Moment) -> Bool {
+  is_in_hours(places, goal.channel, at) and is_run(goal.send_every, at)
+}
+
+spec fn is_quiet(places: [Place], goal: Goal, span: Span) -> Bool {
   every t: Moment {
-    if span.from <= t < span.until { not is_in_hours(places, channel, t) }
+    if span.from <= t < span.until { not meets(places, goal, t) }
   }
 }
 
@@ -44,25 +55,27 @@ spec fn has_offsets(places: [Place], offsets: [Int], at: Moment) -> Bool {
 
 spec fn never_shares(places: [Place], clocks: Clocks) -> Bool {
   every t: Moment {
-    if has_offsets(places, clocks.offsets, t) { not is_in_hours(places, clocks.channel, t) }
+    if has_offsets(places, clocks.offsets, t) { not meets(places, clocks.goal, t) }
   }
 }
 
-// Returns the first time in the allowed hours of all these places, by trying each day in turn.
-fn walk_days(places: [Place], channel: Channel, from: Moment, until: Moment) -> Moment? {
-  claim if result is some(at) { from <= at < until and is_in_hours(places, channel, at) }
-  claim is_quiet(places, channel, Span { from, until: result else until })
+// Returns the first time that meets the goal in all these places, by trying each day in turn.
+fn walk_days(places: [Place], goal: Goal, from: Moment, until: Moment) -> Moment? {
+  claim if result is some(at) { from <= at < until and meets(places, goal, at) }
+  claim is_quiet(places, goal, Span { from, until: result else until })
 
   var at = from
-  while at < until { at = quiet_until(places, channel, at) else return at }
+  while at < until {
+    at = quiet_until(places, goal.channel, at) else idle_until(goal.send_every, at) else return at
+  }
 
   none
 }
 
-fn clocks_at(places: [Place], channel: Channel, at: Moment) -> Clocks {
-  claim result.channel == channel and has_offsets(places, result.offsets, at)
+fn clocks_at(places: [Place], goal: Goal, at: Moment) -> Clocks {
+  claim result.goal == goal and has_offsets(places, result.offsets, at)
 
-  Clocks { channel, offsets: places.map(place => place.zone.offset_at(at).seconds) }
+  Clocks { goal, offsets: places.map(place => place.zone.offset_at(at).seconds) }
 }
 
 // Returns the next clock change in any of the places, or `until` if that's sooner.
@@ -80,16 +93,16 @@ fn steady_until(places: [Place], at: Moment, until: Moment) -> Moment {
   end
 }
 
-// Returns the first time in the allowed hours of every place. Hours repeat weekly between clock
+// Returns the first time that meets the goal. Hours and runs repeat weekly between clock
 // changes, so it looks at a week at most, and then skips to the next change.
-fn Calendar.search(edit self, channel: Channel, from: Moment, until: Moment) -> Moment? {
+fn Calendar.search(edit self, goal: Goal, from: Moment, until: Moment) -> Moment? {
   claim identical(@places, old @places)
-  claim if result is some(at) { from <= at < until and is_in_hours(@places, channel, at) }
-  claim is_quiet(@places, channel, Span { from, until: result else until })
+  claim if result is some(at) { from <= at < until and meets(@places, goal, at) }
+  claim is_quiet(@places, goal, Span { from, until: result else until })
 
-  if not @places.all(place => place.region.has_hours(channel)) { return none }
+  if not @places.all(place => place.region.has_hours(goal.channel)) { return none }
 
-  known = @longest_quiet.get(channel)
+  known = @longest_quiet.get(goal)
   var at = from
   while at < until {
     if known is some(span) and span.from <= at < span.until {
@@ -98,10 +111,10 @@ fn Calendar.search(edit self, channel: Channel, from: Moment, until: Moment) -> 
     }
 
     change = steady_until(@places, at, until)
-    clocks = clocks_at(@places, channel, at)
+    clocks = clocks_at(@places, goal, at)
     if not @never_shared.has(clocks) {
       end = min(at + week, change)
-      if walk_days(@places, channel, at, end) is some(found) { return found }
+      if walk_days(@places, goal, at, end) is some(found) { return found }
       if end - at == week {
         proof quiet_week_repeats(@places, clocks, at)
         @never_shared.add(clocks)
@@ -145,16 +158,23 @@ pub fn Calendar.first_in_hours(
   channel: Channel,
   from: Moment,
   until: Moment,
+  send_every: Period? = none,
 ) -> Moment? {
   claim identical(@places, old @places)
-  claim if result is some(at) { from <= at < until and is_in_hours(@places, channel, at) }
-  claim every t: Moment {
-    if from <= t < (result else until) { not is_in_hours(@places, channel, t) }
+  claim if result is some(at) {
+    from <= at < until and is_in_hours(@places, channel, at) and is_run(send_every, at)
   }
 
-  found = @search(channel, from, until)
+  claim every t: Moment {
+    if from <= t < (result else until) {
+      not (is_in_hours(@places, channel, t) and is_run(send_every, t))
+    }
+  }
+
+  goal = Goal { channel, send_every }
+  found = @search(goal, from, until)
   waited = Span { from, until: found else until }
-  @longest_quiet[channel] = longest(waited, @longest_quiet.get(channel) else waited)
+  @longest_quiet[goal] = longest(waited, @longest_quiet.get(goal) else waited)
   found
 }
 
@@ -176,7 +196,7 @@ pub fn Calendar.quiet_place(self, channel: Channel, from: Moment, until: Moment)
   for index, place in @places {
     // A place that has any hours has some each week, so this walk is short.
     if not place.region.has_hours(channel)
-        or walk_days(@places[index..index + 1], channel, from, until) is none {
+        or walk_days(@places[index..index + 1], Goal { channel }, from, until) is none {
       return place
     }
   }
@@ -189,18 +209,29 @@ pub spec fn is_open(places: [Place], channel: Channel, at: Moment) -> Bool {
   is_in_hours(places, channel, at) and every place in places { not place.is_holiday(channel, at) }
 }
 
-pub fn Calendar.first_open(edit self, channel: Channel, from: Moment, until: Moment) -> Moment? {
+pub fn Calendar.first_open(
+  edit self,
+  channel: Channel,
+  from: Moment,
+  until: Moment,
+  send_every: Period? = none,
+) -> Moment? {
   claim identical(@places, old @places)
-  claim if result is some(at) { from <= at < until and is_open(@places, channel, at) }
+  claim if result is some(at) {
+    from <= at < until and is_open(@places, channel, at) and is_run(send_every, at)
+  }
+
   claim every t: Moment {
-    if from <= t < (result else until) { not is_open(@places, channel, t) }
+    if from <= t < (result else until) {
+      not (is_open(@places, channel, t) and is_run(send_every, t))
+    }
   }
 
   var at = from
   loop {
     decreases max((until - at).micros(), 0)
 
-    at = try @first_in_hours(channel, at, until)
+    at = try @first_in_hours(channel, at, until, send_every)
     at = holiday_until(@places, channel, at) else return at
   }
 }

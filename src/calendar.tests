@@ -87,7 +87,23 @@ test "years of skipped seasons hide no hours" {
     for month in ["01", "06"] {
       from = utc("{year}-{month}-01 00:00")
       expect calendar.first_in_hours(:text, from, until)
-        == walk_days(calendar.places, :text, from, until)
+        == walk_days(calendar.places, Goal { channel: :text }, from, until)
     }
   }
+}
+
+const once_a_day = Period { length: 24h }
+
+test "a run may be in the hours only in winter" {
+  var calendar = Calendar.new([place_in("America/New_York", [daily("09:00", "20:00")])])
+  expect calendar.first_open(:text, utc("2027-04-01 00:00"), utc("9999-12-31 23:59"), once_a_day)
+    == utc("2027-11-08 00:00")
+}
+
+test "a remembered wait for a run hides no hours, and no other period's runs" {
+  var calendar = Calendar.new([place_in("UTC", [daily("09:10", "20:00")])])
+  (from, until) = (utc("2027-01-11 00:00"), utc("9999-12-31 23:59"))
+  expect calendar.first_open(:text, from, until, once_a_day) is none
+  expect calendar.first_open(:text, from, until) == utc("2027-01-11 09:10")
+  expect calendar.first_open(:text, from, until, Period { length: 1h }) == utc("2027-01-11 10:00")
 }

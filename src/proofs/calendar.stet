@@ -1,18 +1,18 @@
-// Why one week is enough to tell whether places share hours, for as long as their clocks stay put.
+// Why one week is enough to tell whether a goal is ever met, for as long as the clocks stay put.
 part of calendar
 
 proof fn quiet_week_repeats(places: [Place], clocks: Clocks, start: Moment) {
   require (start + week) - start == week
   require every t: Moment {
     if start <= t < start + week {
-      has_offsets(places, clocks.offsets, t) and not is_in_hours(places, clocks.channel, t)
+      has_offsets(places, clocks.offsets, t) and not meets(places, clocks.goal, t)
     }
   }
 
   claim never_shares(places, clocks)
 
   prove every t: Moment {
-    if has_offsets(places, clocks.offsets, t) { not is_in_hours(places, clocks.channel, t) }
+    if has_offsets(places, clocks.offsets, t) { not meets(places, clocks.goal, t) }
   } by {
     quiet_repeats_weekly(
       places,
@@ -26,6 +26,6 @@ proof fn quiet_week_repeats(places: [Place], clocks: Clocks, start: Moment) {
 proof fn quiet_repeats_weekly(places: [Place], clocks: Clocks, a: Moment, b: Moment) {
   require (a.micros() - b.micros()).floor_mod(week.micros()) == 0
   require has_offsets(places, clocks.offsets, a), has_offsets(places, clocks.offsets, b)
-  require not is_in_hours(places, clocks.channel, b)
-  claim not is_in_hours(places, clocks.channel, a)
+  require not meets(places, clocks.goal, b)
+  claim not meets(places, clocks.goal, a)
 }
