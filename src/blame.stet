@@ -4,13 +4,14 @@ part of refusal
 // Whether the rules before this one leave some time from `from` up to `until`, and it takes it all.
 pub spec fn is_to_blame(
   rule: Rule,
-  places: [Place],
+  timetable: Timetable,
   caps: [Cap],
   contacts: [Contact],
   channel: Channel,
   from: Moment,
   until: Moment,
 ) -> Bool {
+  places = timetable.places
   match rule {
     :expired => until <= from
     :quiet_hours(named) => from < until and any place in places {
@@ -20,12 +21,13 @@ pub spec fn is_to_blame(
     }
     :no_shared_hours => not shares_hours(places, channel, from, until)
       and every place in places { wakes(place, channel, from, until) }
-    :holiday(day) => not leaves_time(places, [], contacts, channel, from, until)
-      and any first: Moment {
-        is_first_shared(first, places, channel, from, until) and closes(day, places, channel, first)
-      }
+    :holiday(day) => not opens(places, channel, from, until) and any first: Moment {
+      is_first_shared(first, places, channel, from, until) and closes(day, places, channel, first)
+    }
+    :no_run => opens(places, channel, from, until)
+      and not leaves_time(timetable, [], contacts, channel, from, until)
     :cap(named) => any k, cap in caps {
-      cap.name == named.name and takes_last_time(k, places, caps, contacts, channel, from, until)
+      cap.name == named.name and takes_last_time(k, timetable, caps, contacts, channel, from, until)
     }
   }
 }
@@ -33,7 +35,7 @@ pub spec fn is_to_blame(
 // Whether the caps before index `k` leave some time, and with that one they leave none.
 pub spec fn takes_last_time(
   k: Int,
-  places: [Place],
+  timetable: Timetable,
   caps: [Cap],
   contacts: [Contact],
   channel: Channel,
@@ -43,12 +45,16 @@ pub spec fn takes_last_time(
   opaque
 
   0 <= k < caps.size
-    and leaves_time(places, caps[..k], contacts, channel, from, until)
-    and not leaves_time(places, caps[..k + 1], contacts, channel, from, until)
+    and leaves_time(timetable, caps[..k], contacts, channel, from, until)
+    and not leaves_time(timetable, caps[..k + 1], contacts, channel, from, until)
 }
 
 pub spec fn shares_hours(places: [Place], channel: Channel, from: Moment, until: Moment) -> Bool {
   any t: Moment { from <= t < until and is_in_hours(places, channel, t) }
+}
+
+pub spec fn opens(places: [Place], channel: Channel, from: Moment, until: Moment) -> Bool {
+  any t: Moment { from <= t < until and is_open(places, channel, t) }
 }
 
 pub spec fn is_first_shared(
@@ -75,9 +81,9 @@ pub spec fn closes(day: ClosedDay, places: [Place], channel: Channel, at: Moment
   }
 }
 
-// Whether the hours, the holidays and these caps leave some time.
+// Whether the hours, the holidays, the runs and these caps leave some time.
 pub spec fn leaves_time(
-  places: [Place],
+  timetable: Timetable,
   caps: [Cap],
   contacts: [Contact],
   channel: Channel,
@@ -86,7 +92,7 @@ pub spec fn leaves_time(
 ) -> Bool {
   any t: Moment {
     from <= t < until
-      and is_open(places, channel, t)
+      and timetable.allows(channel, t)
       and every cap in caps { cap.has_room(contacts, channel, t) }
   }
 }

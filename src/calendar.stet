@@ -12,6 +12,13 @@ part proofs/calendar
 // With no places there would be no quiet hours at all.
 pub type Places = List<Place> where not it.is_empty()
 
+// All that limits a customer's send times, whatever else they've been sent.
+pub data Timetable { places: Places, send_every: Period? }
+
+pub spec fn Timetable.allows(self, channel: Channel, at: Moment) -> Bool {
+  is_open(@places, channel, at) and is_run(@send_every, at)
+}
+
 const week = 7 * 24h
 
 data Span { from: Moment, until: Moment }
@@ -25,14 +32,16 @@ data Clocks { goal: Goal, offsets: List<Int> }
 // Places may share no hours, or none with a run, for months or forever. So a calendar remembers
 // what it has searched.
 pub type Calendar {
-  pub readonly places: Places,
+  pub readonly timetable: Timetable,
   longest_quiet: Map<Goal, Span> = Map(),  // The longest wait for each goal so far.
   never_shared: Set<Clocks> = Set(),       // With these, the goal wasn't met for a whole week.
 }
-  claim every goal, span in @longest_quiet { is_quiet(@places, goal, span) }
-  claim every clocks in @never_shared { never_shares(@places, clocks) }
+  claim every goal, span in @longest_quiet { is_quiet(@timetable.places, goal, span) }
+  claim every clocks in @never_shared { never_shares(@timetable.places, clocks) }
 
-pub fn Calendar.new(take places: Places) -> Calendar { Calendar { places } }
+pub fn Calendar.new(take places: Places, send_every: Period? = none) -> Calendar {
+  Calendar { timetable: Timetable { places, send_every } }
+}
 
 pub spec fn is_in_hours(places: [Place], channel: Channel, at: Moment) -> Bool {
   every place in places { place.is_in_hours(channel, at) }
@@ -96,11 +105,11 @@ fn steady_until(places: [Place], at: Moment, until: Moment) -> Moment {
 // Returns the first time that meets the goal. Hours and runs repeat weekly between clock
 // changes, so it looks at a week at most, and then skips to the next change.
 fn Calendar.search(edit self, goal: Goal, from: Moment, until: Moment) -> Moment? {
-  claim identical(@places, old @places)
-  claim if result is some(at) { from <= at < until and meets(@places, goal, at) }
-  claim is_quiet(@places, goal, Span { from, until: result else until })
+  claim identical(@timetable, old @timetable)
+  claim if result is some(at) { from <= at < until and meets(@timetable.places, goal, at) }
+  claim is_quiet(@timetable.places, goal, Span { from, until: result else until })
 
-  if not @places.all(place => place.region.has_hours(goal.channel)) { return none }
+  if not @timetable.places.all(place => place.region.has_hours(goal.channel)) { return none }
 
   known = @longest_quiet.get(goal)
   var at = from
@@ -110,13 +119,13 @@ fn Calendar.search(edit self, goal: Goal, from: Moment, until: Moment) -> Moment
       continue
     }
 
-    change = steady_until(@places, at, until)
-    clocks = clocks_at(@places, goal, at)
+    change = steady_until(@timetable.places, at, until)
+    clocks = clocks_at(@timetable.places, goal, at)
     if not @never_shared.has(clocks) {
       end = min(at + week, change)
-      if walk_days(@places, goal, at, end) is some(found) { return found }
+      if walk_days(@timetable.places, goal, at, end) is some(found) { return found }
       if end - at == week {
-        proof quiet_week_repeats(@places, clocks, at)
+        proof quiet_week_repeats(@timetable.places, clocks, at)
         @never_shared.add(clocks)
       }
     }
@@ -160,14 +169,14 @@ pub fn Calendar.first_in_hours(
   until: Moment,
   send_every: Period? = none,
 ) -> Moment? {
-  claim identical(@places, old @places)
+  claim identical(@timetable, old @timetable)
   claim if result is some(at) {
-    from <= at < until and is_in_hours(@places, channel, at) and is_run(send_every, at)
+    from <= at < until and is_in_hours(@timetable.places, channel, at) and is_run(send_every, at)
   }
 
   claim every t: Moment {
     if from <= t < (result else until) {
-      not (is_in_hours(@places, channel, t) and is_run(send_every, t))
+      not (is_in_hours(@timetable.places, channel, t) and is_run(send_every, t))
     }
   }
 
@@ -186,17 +195,17 @@ pub spec fn wakes(place: Place, channel: Channel, from: Moment, until: Moment) -
 // Returns the first place that, even by itself, has no allowed hours in this time.
 pub fn Calendar.quiet_place(self, channel: Channel, from: Moment, until: Moment) -> read Place? {
   claim if result is some(place) {
-    @places.has(place) and not wakes(place, channel, from, until)
+    @timetable.places.has(place) and not wakes(place, channel, from, until)
   }
 
   claim if result is none {
-    every place in @places { wakes(place, channel, from, until) }
+    every place in @timetable.places { wakes(place, channel, from, until) }
   }
 
-  for index, place in @places {
+  for index, place in @timetable.places {
     // A place that has any hours has some each week, so this walk is short.
     if not place.region.has_hours(channel)
-        or walk_days(@places[index..index + 1], Goal { channel }, from, until) is none {
+        or walk_days(@timetable.places[index..index + 1], Goal { channel }, from, until) is none {
       return place
     }
   }
@@ -216,14 +225,14 @@ pub fn Calendar.first_open(
   until: Moment,
   send_every: Period? = none,
 ) -> Moment? {
-  claim identical(@places, old @places)
+  claim identical(@timetable, old @timetable)
   claim if result is some(at) {
-    from <= at < until and is_open(@places, channel, at) and is_run(send_every, at)
+    from <= at < until and is_open(@timetable.places, channel, at) and is_run(send_every, at)
   }
 
   claim every t: Moment {
     if from <= t < (result else until) {
-      not (is_open(@places, channel, t) and is_run(send_every, t))
+      not (is_open(@timetable.places, channel, t) and is_run(send_every, t))
     }
   }
 
@@ -232,7 +241,7 @@ pub fn Calendar.first_open(
     decreases max((until - at).micros(), 0)
 
     at = try @first_in_hours(channel, at, until, send_every)
-    at = holiday_until(@places, channel, at) else return at
+    at = holiday_until(@timetable.places, channel, at) else return at
   }
 }
 

@@ -87,7 +87,7 @@ test "years of skipped seasons hide no hours" {
     for month in ["01", "06"] {
       from = utc("{year}-{month}-01 00:00")
       expect calendar.first_in_hours(:text, from, until)
-        == walk_days(calendar.places, Goal { channel: :text }, from, until)
+        == walk_days(calendar.timetable.places, Goal { channel: :text }, from, until)
     }
   }
 }

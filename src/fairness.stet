@@ -5,7 +5,7 @@ part of room
 pub spec fn is_right_final_plan(
   decisions: [Decision],
   first: [Decision],
-  places: [Place],
+  timetable: Timetable,
   caps: [Cap],
   past: [Contact],
   now: Moment,
@@ -21,11 +21,11 @@ pub spec fn is_right_final_plan(
   was_asked_for = any decision in first { decision.message.can_wait_until is not none }
   sends_more = refusals(decisions) < refusals(first)
   refusals_stand = every decision in decisions {
-    is_rightly_refused(decision, decisions, places, caps, past, now)
+    is_rightly_refused(decision, decisions, timetable, caps, past, now)
   }
 
   wrongs_no_message
-    and keeps_rules(decisions, places, caps, past, now)
+    and keeps_rules(decisions, timetable, caps, past, now)
     and merges_nothing_unasked
     and (decisions == first or (was_asked_for and sends_more and refusals_stand))
 }
@@ -53,14 +53,14 @@ pub spec fn refusals(decisions: [Decision]) -> Int {
 // The rules on hours, holidays, readiness, expiry, digests and caps.
 pub spec fn keeps_rules(
   decisions: [Decision],
-  places: [Place],
+  timetable: Timetable,
   caps: [Cap],
   past: [Contact],
   now: Moment,
 ) -> Bool {
   opaque
 
-  wakes_nobody = every decision in decisions { plan.is_polite(decision, places, now) }
+  wakes_nobody = every decision in decisions { plan.is_polite(decision, timetable, now) }
   strands_nothing = every decision in decisions { is_carried(decision, decisions) }
   pesters_nobody = every cap in caps { plan.is_kept(cap, past, contacts_after(past, decisions)) }
 
@@ -79,7 +79,7 @@ pub spec fn is_carried(decision: Decision, decisions: [Decision]) -> Bool {
 pub spec fn is_rightly_refused(
   decision: Decision,
   decisions: [Decision],
-  places: [Place],
+  timetable: Timetable,
   caps: [Cap],
   past: [Contact],
   now: Moment,
@@ -87,11 +87,11 @@ pub spec fn is_rightly_refused(
   opaque
 
   decision.outcome is not :refused(_)
-    or plan.is_right(decision, places, caps, contacts_after(past, decisions), decisions, now)
+    or plan.is_right(decision, timetable, caps, contacts_after(past, decisions), decisions, now)
 }
 
 // If a rule other than a cap refused the message, it's to blame even with no caps and no contacts.
-pub spec fn is_settled(decision: Decision, places: [Place], now: Moment) -> Bool {
+pub spec fn is_settled(decision: Decision, timetable: Timetable, now: Moment) -> Bool {
   opaque
 
   :refused(rule) = decision.outcome else return true
@@ -99,7 +99,7 @@ pub spec fn is_settled(decision: Decision, places: [Place], now: Moment) -> Bool
   rule is :cap(_)
     or is_to_blame(
       rule,
-      places,
+      timetable,
       [],
       [],
       message.channel,

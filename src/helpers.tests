@@ -3,6 +3,7 @@ import time
 import tzdata
 import ./caps { Cap, Period }
 import ./place { Place }
+import ./plan { Decision }
 import ./region { ClockTime, Holiday, Hours, Region }
 
 // Reads a time such as "2027-01-06 14:00".
@@ -30,4 +31,22 @@ pub fn holiday(name: Str, date: Str) -> Holiday {
 
 pub fn cap_of(name: Str, limit: Size, per: Duration) -> Cap {
   Cap { name, limit, per: Period { length: per } }
+}
+
+// Reads a day and time in January 2027, such as "11 09:00".
+pub fn jan(text: Str) -> Moment { utc("2027-01-{text}") }
+
+fn jan_text(at: Moment) -> Text {
+  "{at}".trim_prefix("2027-01-").trim_suffix(":00.000Z").replace("T", " ")
+}
+
+pub fn describe(decision: Decision) -> Text {
+  outcome = match decision.outcome {
+    :scheduled(at) => jan_text(at)
+    :merged(at, into) => "{jan_text(at)} with {into}"
+    :refused(rule) => "{rule}"
+  }
+
+  moved = if decision.moved_from is some(at) { ", was {jan_text(at)}" } else { "" }
+  "{decision.message.id} {outcome}{moved}"
 }

@@ -411,6 +411,7 @@ fn kind_of(outcome: Outcome) -> Str {
     :refused(:quiet_hours(_)) => "quiet hours"
     :refused(:no_shared_hours) => "no shared hours"
     :refused(:holiday(_)) => "holiday"
+    :refused(:no_run) => "no run"
     :refused(:cap(_)) => "cap"
   }
 }

@@ -1,10 +1,9 @@
 // Makes the first plan for one customer's messages, in which none waits for another.
 import json { Json }
-import ./calendar { Calendar, is_open }
+import ./calendar { Calendar, Timetable }
 import ./caps { Cap, Contact }
 import ./channel { Channel }
 import ./ledger { Ledger }
-import ./place { Place }
 import ./refusal { Rule, blocking_rule, is_to_blame }
 import ./search
 
@@ -66,8 +65,8 @@ pub fn plan(
   messages: [Message],
   now: Moment,
 ) -> List<Decision> {
-  claim identical(calendar.places, old calendar.places)
-  claim is_right_plan(result, calendar.places, caps, past, messages, now)
+  claim identical(calendar.timetable, old calendar.timetable)
+  claim is_right_plan(result, calendar.timetable, caps, past, messages, now)
 
   queue = in_turn_order(messages)
   var ledger = Ledger.new(caps, past), decisions = List<Decision>()
@@ -77,7 +76,7 @@ pub fn plan(
     invariant every i, decision in decisions {
       is_right(
         decision,
-        calendar.places,
+        calendar.timetable,
         caps,
         contacts_after(past, decisions[..i]),
         decisions[..i],
@@ -85,7 +84,7 @@ pub fn plan(
       )
     }
 
-    invariant every decision in decisions { is_polite(decision, calendar.places, now) }
+    invariant every decision in decisions { is_polite(decision, calendar.timetable, now) }
 
     invariant every cap in caps { is_kept(cap, past, ledger.contacts) }
 
@@ -105,10 +104,10 @@ pub fn decide(
   message: Message,
   now: Moment,
 ) -> Outcome {
-  claim identical(calendar.places, old calendar.places)
+  claim identical(calendar.timetable, old calendar.timetable)
   claim is_right(
     Decision { message, outcome: result },
-    calendar.places,
+    calendar.timetable,
     ledger.caps,
     ledger.contacts,
     planned,
@@ -135,12 +134,12 @@ pub fn choose(
   message: Message,
   now: Moment,
 ) -> Outcome? {
-  claim identical(calendar.places, old calendar.places)
+  claim identical(calendar.timetable, old calendar.timetable)
   claim if result is some(outcome) {
     outcome is not :refused(_)
       and is_right(
         Decision { message, outcome },
-        calendar.places,
+        calendar.timetable,
         ledger.caps,
         ledger.contacts,
         planned,
@@ -150,7 +149,7 @@ pub fn choose(
 
   claim if result is none {
     every t: Moment {
-      not may_send(message, calendar.places, ledger.caps, ledger.contacts, now, t)
+      not may_send(message, calendar.timetable, ledger.caps, ledger.contacts, now, t)
         and not may_join(message, planned, now, t)
     }
   }

@@ -3,7 +3,7 @@ part of plan
 
 pub spec fn is_right_plan(
   decisions: [Decision],
-  places: [Place],
+  timetable: Timetable,
   caps: [Cap],
   past: [Contact],
   messages: [Message],
@@ -12,11 +12,11 @@ pub spec fn is_right_plan(
   decided = decisions.map(decision => decision.message)
   decides_each_once = is_permutation(decided, messages)
   each_is_right = every i, decision in decisions {
-    is_right(decision, places, caps, contacts_after(past, decisions[..i]), decisions[..i], now)
+    is_right(decision, timetable, caps, contacts_after(past, decisions[..i]), decisions[..i], now)
   }
 
   // These three are about the harm to a customer, whatever way the times were chosen.
-  wakes_nobody = every decision in decisions { is_polite(decision, places, now) }
+  wakes_nobody = every decision in decisions { is_polite(decision, timetable, now) }
   pesters_nobody = every cap in caps { is_kept(cap, past, contacts_after(past, decisions)) }
   merges_nothing_unasked = every decision in decisions { is_merged_by_choice(decision, decisions) }
 
@@ -69,14 +69,14 @@ pub spec fn is_fresh(message: Message, now: Moment, at: Moment) -> Bool {
 // Whether the message could go at `at` as a contact of its own.
 pub spec fn may_send(
   message: Message,
-  places: [Place],
+  timetable: Timetable,
   caps: [Cap],
   contacts: [Contact],
   now: Moment,
   at: Moment,
 ) -> Bool {
   is_fresh(message, now, at)
-    and is_open(places, message.channel, at)
+    and timetable.allows(message.channel, at)
     and every cap in caps { cap.has_room(contacts, message.channel, at) }
 }
 
@@ -97,7 +97,7 @@ pub spec fn may_join(message: Message, ahead: [Decision], now: Moment, at: Momen
 // there's no such time, it's refused with the rule that's to blame.
 pub spec fn is_right(
   decision: Decision,
-  places: [Place],
+  timetable: Timetable,
   caps: [Cap],
   contacts: [Contact],
   ahead: [Decision],
@@ -105,27 +105,28 @@ pub spec fn is_right(
 ) -> Bool {
   message = decision.message
   is_allowed = match decision.outcome {
-    :scheduled(at) =>
-      may_send(message, places, caps, contacts, now, at) and not may_join(message, ahead, now, at)
+    :scheduled(at) => may_send(message, timetable, caps, contacts, now, at)
+      and not may_join(message, ahead, now, at)
     :merged(at, into) => is_fresh(message, now, at)
       and any lead in ahead { lead.message.id == into and can_carry(lead, message, at) }
     :refused(rule) => {
       ready = max(now, message.not_before else now)
-      is_to_blame(rule, places, caps, contacts, message.channel, ready, message.expires)
+      is_to_blame(rule, timetable, caps, contacts, message.channel, ready, message.expires)
     }
   }
 
   is_allowed and every t: Moment {
     if t < (decision.outcome.time() else message.expires) {
-      not may_send(message, places, caps, contacts, now, t) and not may_join(message, ahead, now, t)
+      not may_send(message, timetable, caps, contacts, now, t)
+        and not may_join(message, ahead, now, t)
     }
   }
 }
 
-// Whatever goes out, alone or in a digest, is fresh and goes at a time that's open everywhere.
-pub spec fn is_polite(decision: Decision, places: [Place], now: Moment) -> Bool {
+// Whatever goes out, alone or in a digest, is fresh and goes at a run that's open everywhere.
+pub spec fn is_polite(decision: Decision, timetable: Timetable, now: Moment) -> Bool {
   at = decision.outcome.time() else return true
-  is_fresh(decision.message, now, at) and is_open(places, decision.message.channel, at)
+  is_fresh(decision.message, now, at) and timetable.allows(decision.message.channel, at)
 }
 
 // Two messages go out as one only if somebody wrote a digest name on each of them.

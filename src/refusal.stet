@@ -1,7 +1,7 @@
 // Says which rule left a message no time to go.
 import json { Json }
 import time
-import ./calendar { Calendar, is_in_hours, is_open, wakes }
+import ./calendar { Calendar, Timetable, is_in_hours, is_open, wakes }
 import ./caps { Cap, Contact }
 import ./channel { Channel }
 import ./ledger { Ledger }
@@ -15,7 +15,8 @@ pub type Rule =
   | quiet_hours(QuietPlace)  // One place has no allowed hours before it expires.
   | no_shared_hours          // Each place has some, but never all at once.
   | holiday(ClosedDay)       // All the shared hours are on holidays, of which this is the first.
-  | cap(FullCap)             // With the caps listed before it, this cap leaves no open time.
+  | no_run                   // Some times are open, but the sender runs at none of them.
+  | cap(FullCap)             // With the caps listed before it, this cap leaves no time.
 
 pub data QuietPlace { region: Text, zone: Text? }
 pub data ClosedDay { region: Text, name: Text, date: time.Date }
@@ -34,6 +35,7 @@ pub Rule is Shown {
       :no_shared_hours => "no shared hours"
       :holiday(day) =>
         "holiday {json.quote(day.name)} in region {json.quote(day.region)}, on {day.date}"
+      :no_run => "no run of the sender at an allowed time"
       :cap(cap) => "cap {json.quote(cap.name)}"
     }
   }
@@ -48,15 +50,15 @@ pub fn blocking_rule(
   from: Moment,
   until: Moment,
 ) -> Rule? {
-  claim identical(calendar.places, old calendar.places)
+  claim identical(calendar.timetable, old calendar.timetable)
   claim if result is none {
     any t: Moment {
-      from <= t < until and search.is_permitted(calendar.places, ledger.tallies, channel, t)
+      from <= t < until and search.is_permitted(calendar.timetable, ledger.tallies, channel, t)
     }
   }
 
   claim if result is some(rule) {
-    is_to_blame(rule, calendar.places, ledger.caps, ledger.contacts, channel, from, until)
+    is_to_blame(rule, calendar.timetable, ledger.caps, ledger.contacts, channel, from, until)
   }
 
   if from >= until { return :expired }
@@ -68,10 +70,11 @@ pub fn blocking_rule(
   in_hours = calendar.first_in_hours(channel, from, until) else return :no_shared_hours
   open = calendar.first_open(channel, in_hours, until)
     else return :holiday(try closed_day(calendar, channel, in_hours))
+  run = calendar.first_open(channel, open, until, calendar.timetable.send_every) else return :no_run
 
   for index, tally in ledger.tallies {
     invariant leaves_time(
-      calendar.places,
+      calendar.timetable,
       ledger.caps[..index],
       ledger.contacts,
       channel,
@@ -80,10 +83,10 @@ pub fn blocking_rule(
     )
 
     so_far = ledger.tallies[..index + 1]
-    if search.first_permitted(edit calendar, so_far, channel, open, until) is none {
+    if search.first_permitted(edit calendar, so_far, channel, run, until) is none {
       // This names the cap for `is_to_blame`, which otherwise takes a long search.
       prove takes_last_time(
-        index, calendar.places, ledger.caps, ledger.contacts, channel, from, until,
+        index, calendar.timetable, ledger.caps, ledger.contacts, channel, from, until,
       )
       return :cap(FullCap { name: tally.cap.name })
     }
@@ -93,10 +96,11 @@ pub fn blocking_rule(
 }
 
 fn closed_day(calendar: Calendar, channel: Channel, at: Moment) -> ClosedDay? {
-  claim (result is none) == every place in calendar.places { not place.is_holiday(channel, at) }
-  claim if result is some(day) { closes(day, calendar.places, channel, at) }
+  claim (result is none)
+    == every place in calendar.timetable.places { not place.is_holiday(channel, at) }
+  claim if result is some(day) { closes(day, calendar.timetable.places, channel, at) }
 
-  for place in calendar.places {
+  for place in calendar.timetable.places {
     if place.region.holiday_on(channel, place.wall_time(at).day) is some(holiday) {
       return ClosedDay { region: place.region.name, name: holiday.name, date: holiday.date }
     }

@@ -1,8 +1,7 @@
 // Saves messages that a cap refused in a customer's first plan, by moving others that can wait.
-import ./calendar { Calendar, is_open }
+import ./calendar { Calendar, Timetable }
 import ./caps { Cap, Contact }
 import ./ledger { Ledger }
-import ./place { Place }
 import ./plan { Decision, contacts_after }
 import ./refusal { is_to_blame }
 
@@ -16,13 +15,13 @@ pub fn make_room(
   take first: List<Decision>,
   now: Moment,
 ) -> List<Decision> {
-  proved require keeps_rules(first, calendar.places, caps, past, now)
+  proved require keeps_rules(first, calendar.timetable, caps, past, now)
   proved require every decision in first {
-    decision.moved_from is none and is_settled(decision, calendar.places, now)
+    decision.moved_from is none and is_settled(decision, calendar.timetable, now)
   }
 
-  claim identical(calendar.places, old calendar.places)
-  claim is_right_final_plan(result, first, calendar.places, caps, past, now)
+  claim identical(calendar.timetable, old calendar.timetable)
+  claim is_right_final_plan(result, first, calendar.timetable, caps, past, now)
 
   if first.all(decision => decision.message.can_wait_until is none) { return first }
 
@@ -30,7 +29,7 @@ pub fn make_room(
   var decisions = save_one(edit calendar, history, first, now) else return first
   loop {
     decreases refusals(decisions)
-    invariant keeps_rules(decisions, calendar.places, caps, past, now)
+    invariant keeps_rules(decisions, calendar.timetable, caps, past, now)
     invariant is_no_worse(first, decisions) and refusals(decisions) < refusals(first)
 
     decisions = save_one(edit calendar, history, decisions, now) else break
@@ -47,20 +46,22 @@ fn explain(
   decisions: [Decision],
   now: Moment,
 ) -> List<Decision> {
-  proved require keeps_rules(decisions, calendar.places, history.caps, history.contacts, now)
+  proved require keeps_rules(decisions, calendar.timetable, history.caps, history.contacts, now)
   proved require is_no_worse(first, decisions)
   proved require every decision in decisions {
-    is_stuck(decision, decisions, calendar.places, history.caps, history.contacts, now)
-      and is_settled(decision, calendar.places, now)
+    is_stuck(decision, decisions, calendar.timetable, history.caps, history.contacts, now)
+      and is_settled(decision, calendar.timetable, now)
   }
 
-  claim identical(calendar.places, old calendar.places)
+  claim identical(calendar.timetable, old calendar.timetable)
   claim sends_the_same(decisions, result)
-  claim keeps_rules(result, calendar.places, history.caps, history.contacts, now)
+  claim keeps_rules(result, calendar.timetable, history.caps, history.contacts, now)
   claim refusals(result) <= refusals(decisions)
   claim every turn, decision in result {
     reports_move(first[turn], decision)
-      and is_rightly_refused(decision, result, calendar.places, history.caps, history.contacts, now)
+      and is_rightly_refused(
+        decision, result, calendar.timetable, history.caps, history.contacts, now,
+      )
   }
 
   ledger = ledger_after(history, decisions)
@@ -72,7 +73,7 @@ fn explain(
     }
 
     invariant every done in explained {
-      is_rightly_refused(done, decisions, calendar.places, history.caps, history.contacts, now)
+      is_rightly_refused(done, decisions, calendar.timetable, history.caps, history.contacts, now)
     }
 
     // Only the caps depend on the other contacts.
@@ -88,7 +89,7 @@ fn explain(
     proof settled_refusal_stands(
       explained[turn],
       decisions,
-      calendar.places,
+      calendar.timetable,
       history.caps,
       history.contacts,
       now,
@@ -96,7 +97,7 @@ fn explain(
   }
 
   proof explaining_changes_nothing(
-    decisions, explained, calendar.places, history.caps, history.contacts, now,
+    decisions, explained, calendar.timetable, history.caps, history.contacts, now,
   )
   explained
 }
@@ -108,17 +109,17 @@ fn save_one(
   decisions: [Decision],
   now: Moment,
 ) -> List<Decision>? {
-  proved require keeps_rules(decisions, calendar.places, history.caps, history.contacts, now)
-  claim identical(calendar.places, old calendar.places)
+  proved require keeps_rules(decisions, calendar.timetable, history.caps, history.contacts, now)
+  claim identical(calendar.timetable, old calendar.timetable)
   claim if result is some(saved) {
-    keeps_rules(saved, calendar.places, history.caps, history.contacts, now)
+    keeps_rules(saved, calendar.timetable, history.caps, history.contacts, now)
       and is_no_worse(decisions, saved)
       and refusals(saved) < refusals(decisions)
   }
 
   claim if result is none {
     every decision in decisions {
-      is_stuck(decision, decisions, calendar.places, history.caps, history.contacts, now)
+      is_stuck(decision, decisions, calendar.timetable, history.caps, history.contacts, now)
     }
   }
 
@@ -128,7 +129,7 @@ fn save_one(
   movable = movable_contacts(decisions)
   for turn, refused in decisions {
     invariant every tried in decisions[..turn] {
-      is_stuck(tried, decisions, calendar.places, history.caps, history.contacts, now)
+      is_stuck(tried, decisions, calendar.timetable, history.caps, history.contacts, now)
     }
 
     if not is_capped(refused) { continue }
@@ -140,7 +141,7 @@ fn save_one(
         decisions,
         turn,
         saved[turn],
-        calendar.places,
+        calendar.timetable,
         history.caps,
         history.contacts,
         ledger.contacts,
@@ -170,10 +171,10 @@ fn try_moving(
   now: Moment,
 ) -> List<Decision>? {
   proved require refused < decisions.size and is_capped(decisions[refused])
-  proved require keeps_rules(decisions, calendar.places, history.caps, history.contacts, now)
-  claim identical(calendar.places, old calendar.places)
+  proved require keeps_rules(decisions, calendar.timetable, history.caps, history.contacts, now)
+  claim identical(calendar.timetable, old calendar.timetable)
   claim if result is some(saved) {
-    keeps_rules(saved, calendar.places, history.caps, history.contacts, now)
+    keeps_rules(saved, calendar.timetable, history.caps, history.contacts, now)
       and is_no_worse(decisions, saved)
       and refusals(saved) < refusals(decisions)
   }
@@ -185,14 +186,14 @@ fn try_moving(
   }
 
   proof taking_out_keeps_rules(
-    lead, decisions, trial, calendar.places, history.caps, history.contacts, now,
+    lead, decisions, trial, calendar.timetable, history.caps, history.contacts, now,
   )
 
   spec past = history.contacts
   var ledger = ledger_after(history, trial)
   _ = try give_time(edit calendar, edit ledger, edit trial, refused, now, proof_only(past))
   for turn, decision in decisions {
-    invariant keeps_rules(trial, calendar.places, history.caps, past, now)
+    invariant keeps_rules(trial, calendar.timetable, history.caps, past, now)
 
     // The ledger has the trial's contacts, though no longer in turn order.
     invariant loads_match(ledger.contacts, contacts_after(past, trial))
@@ -224,10 +225,10 @@ fn give_time(
   past: ProofOnly<List<Contact>>,
 ) -> Moment? {
   proved require turn < decisions.size and decisions[turn].outcome is :refused(_)
-  proved require keeps_rules(decisions, calendar.places, ledger.caps, past, now)
+  proved require keeps_rules(decisions, calendar.timetable, ledger.caps, past, now)
   proved require loads_match(ledger.contacts, contacts_after(past, decisions))
-  claim identical(calendar.places, old calendar.places) and ledger.caps == old ledger.caps
-  claim keeps_rules(decisions, calendar.places, ledger.caps, past, now)
+  claim identical(calendar.timetable, old calendar.timetable) and ledger.caps == old ledger.caps
+  claim keeps_rules(decisions, calendar.timetable, ledger.caps, past, now)
   claim loads_match(ledger.contacts, contacts_after(past, decisions))
   claim decisions.size == old decisions.size
   claim decisions == (old decisions).with_item_at(turn, decisions[turn])
@@ -240,7 +241,7 @@ fn give_time(
     placed = Decision { ..decisions[turn], outcome }
     placing_adds_contact(decisions, turn, placed, past, ledger.contacts)
     placing_keeps_rules(
-      decisions, turn, placed, calendar.places, ledger.caps, past, ledger.contacts, now,
+      decisions, turn, placed, calendar.timetable, ledger.caps, past, ledger.contacts, now,
     )
   }
 

@@ -1,14 +1,7 @@
-import ./helpers { cap_of, daily, holiday, utc }
+import ./helpers { cap_of, daily, describe, holiday, jan, utc }
 import ./plan { Message }
 import ./region { Holiday, Region }
 import ./schedule { Customer, PlaceName, Request }
-
-// Reads a day and time in January 2027, such as "11 09:00".
-fn jan(text: Str) -> Moment { utc("2027-01-{text}") }
-
-fn jan_text(at: Moment) -> Text {
-  "{at}".trim_prefix("2027-01-").trim_suffix(":00.000Z").replace("T", " ")
-}
 
 const one_a_day = cap_of("daily", 1, 24h)
 const visit = Message { id: "visit", channel: :text, priority: 1, expires: jan("11 18:00") }
@@ -22,17 +15,6 @@ const bill = Message {
 }
 
 const card = Message { ..bill, id: "card", priority: 2 }
-
-fn describe(decision: Decision) -> Text {
-  outcome = match decision.outcome {
-    :scheduled(at) => jan_text(at)
-    :merged(at, into) => "{jan_text(at)} with {into}"
-    :refused(rule) => "{rule}"
-  }
-
-  moved = if decision.moved_from is some(at) { ", was {jan_text(at)}" } else { "" }
-  "{decision.message.id} {outcome}{moved}"
-}
 
 // Plans for one customer at 09:00 on the 11th, with hours of 09:00 to 20:00.
 fn planned(

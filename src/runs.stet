@@ -1,6 +1,11 @@
 // When the sender runs: at 00:00 UTC each day, and then once every `send_every`.
 import ./caps { Period }
 
+// Whether the period is a whole number of minutes that divides 24 hours evenly.
+pub fn divides_day(period: Period) -> Bool {
+  period.length % 1m == 0s and 24h % period.length == 0s
+}
+
 // With no period, the sender can send at any moment.
 pub spec fn is_run(send_every: Period?, at: Moment) -> Bool {
   period = send_every else return true

@@ -2,12 +2,13 @@
 import json { Json }
 import tzdata
 import zone { Zone }
-import ./calendar { Calendar, Places }
-import ./caps { Cap, Contact }
+import ./calendar { Calendar, Places, Timetable }
+import ./caps { Cap, Contact, Period }
 import ./place { Place }
 import ./plan { Decision, Message }
 import ./region { Region }
 import ./room
+import ./runs { divides_day }
 
 part validity
 
@@ -28,6 +29,9 @@ pub data Request {
   regions: List<Region>,
   caps: List<Cap> = [],
   customers: List<Customer>,
+
+  // Messages go only when the sender runs, which is at 00:00 UTC each day and then this often.
+  send_every: Period? = none,
 }
 
 pub Request is Json
@@ -43,6 +47,7 @@ pub type InvalidRequest =
   | repeated_message(customer: Text, id: Text)
   | unknown_region(name: Text)
   | unknown_zone(name: Text)
+  | uneven_send_every(Period)
 
 pub InvalidRequest is Shown {
   fn text(self) -> Text {
@@ -54,6 +59,8 @@ pub InvalidRequest is Shown {
         "message {json.quote(id)} is listed twice for customer {json.quote(customer)}"
       :unknown_region(name) => "unknown region {json.quote(name)}"
       :unknown_zone(name) => "unknown time zone {json.quote(name)}"
+      :uneven_send_every(period) =>
+        "send_every is {period}, but must be a whole number of minutes that divides 24 hours"
     }
   }
 }
@@ -78,13 +85,20 @@ pub fn schedule(request: Request) -> List<CustomerPlan> uses nothing {
   }
 
   refuse_repeats(request)
+  if request.send_every is some(period) and not divides_day(period) {
+    fail InvalidRequest.uneven_send_every(period)
+  }
 
   var atlas = Atlas.new(request.regions)
 
   // Customers in the same places share a calendar, and so share what its searches have found.
   var calendars = Map<PlaceNames, Calendar>(), plans = List<CustomerPlan>()
   for index, customer in request.customers {
-    invariant every names, known in calendars { are_named(known.places, request.regions, names) }
+    invariant every names, known in calendars {
+      are_named(known.timetable.places, request.regions, names)
+        and known.timetable.send_every == request.send_every
+    }
+
     invariant every names, _ in calendars { are_known(request.regions, names) }
     invariant every done in request.customers[..index] { are_known(request.regions, done.places) }
     invariant plans.size == index and atlas.listed() == request.regions
@@ -94,7 +108,7 @@ pub fn schedule(request: Request) -> List<CustomerPlan> uses nothing {
 
     edit calendar = calendars.get_or_insert_by(
       customer.places,
-      () => Calendar.new(atlas.look_up(customer.places)),
+      () => Calendar.new(atlas.look_up(customer.places), request.send_every),
     )
     decisions = plan_for(edit calendar, request, customer)
     plans.push(CustomerPlan { customer: customer.id, decisions })
@@ -104,38 +118,41 @@ pub fn schedule(request: Request) -> List<CustomerPlan> uses nothing {
 }
 
 fn plan_for(edit calendar: Calendar, request: Request, customer: Customer) -> List<Decision> {
-  claim identical(calendar.places, old calendar.places)
-  claim is_right_for(result, calendar.places, request, customer)
+  claim identical(calendar.timetable, old calendar.timetable)
+  claim is_right_for(result, calendar.timetable, request, customer)
   claim is_permutation(result.map(decision => decision.message), customer.messages)
 
   first = plan.plan(edit calendar, request.caps, customer.past, customer.messages, request.now)
   proof room.first_plan_keeps_rules(
-    first, calendar.places, request.caps, customer.past, customer.messages, request.now,
+    first, calendar.timetable, request.caps, customer.past, customer.messages, request.now,
   )
   room.make_room(edit calendar, request.caps, customer.past, first, request.now)
 }
 
-// Whether this is a right plan for the customer, in the places that the request names for them.
+// Whether this is a right plan for the customer, with the request's runs and their places.
 pub spec fn serves(planned: CustomerPlan, request: Request, customer: Customer) -> Bool {
-  planned.customer == customer.id and any places: Places {
-    are_named(places, request.regions, customer.places)
-      and is_right_for(planned.decisions, places, request, customer)
+  planned.customer == customer.id and any timetable: Timetable {
+    are_named(timetable.places, request.regions, customer.places)
+      and timetable.send_every == request.send_every
+      and is_right_for(planned.decisions, timetable, request, customer)
   }
 }
 
 // Whether these decisions come from making room in a right first plan.
 pub spec fn is_right_for(
   decisions: [Decision],
-  places: [Place],
+  timetable: Timetable,
   request: Request,
   customer: Customer,
 ) -> Bool {
   opaque
 
   any first: List<Decision> {
-    plan.is_right_plan(first, places, request.caps, customer.past, customer.messages, request.now)
+    plan.is_right_plan(
+      first, timetable, request.caps, customer.past, customer.messages, request.now,
+    )
       and room.is_right_final_plan(
-        decisions, first, places, request.caps, customer.past, request.now,
+        decisions, first, timetable, request.caps, customer.past, request.now,
       )
   }
 }

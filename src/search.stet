@@ -1,11 +1,15 @@
 // Finds the first time that both the calendar and the caps permit.
-import ./calendar { Calendar, is_open }
+import ./calendar { Calendar, Timetable }
 import ./caps { Tally }
 import ./channel { Channel }
-import ./place { Place }
 
-pub spec fn is_permitted(places: [Place], tallies: [Tally], channel: Channel, at: Moment) -> Bool {
-  is_open(places, channel, at) and every tally in tallies { tally.has_room(channel, at) }
+pub spec fn is_permitted(
+  timetable: Timetable,
+  tallies: [Tally],
+  channel: Channel,
+  at: Moment,
+) -> Bool {
+  timetable.allows(channel, at) and every tally in tallies { tally.has_room(channel, at) }
 }
 
 // Searches from `from` up to, but not including, `until`.
@@ -16,13 +20,13 @@ pub fn first_permitted(
   from: Moment,
   until: Moment,
 ) -> Moment? {
-  claim identical(calendar.places, old calendar.places)
+  claim identical(calendar.timetable, old calendar.timetable)
   claim if result is some(at) {
-    from <= at < until and is_permitted(calendar.places, tallies, channel, at)
+    from <= at < until and is_permitted(calendar.timetable, tallies, channel, at)
   }
 
   claim every t: Moment {
-    if from <= t < (result else until) { not is_permitted(calendar.places, tallies, channel, t) }
+    if from <= t < (result else until) { not is_permitted(calendar.timetable, tallies, channel, t) }
   }
 
   // Each rule in turn moves the time on to the next that it allows, until none of them moves it.
@@ -30,10 +34,10 @@ pub fn first_permitted(
   loop {
     decreases max((until - at).micros(), 0)
     invariant every t: Moment {
-      if from <= t < at { not is_permitted(calendar.places, tallies, channel, t) }
+      if from <= t < at { not is_permitted(calendar.timetable, tallies, channel, t) }
     }
 
-    open = try calendar.first_open(channel, at, until)
+    open = try calendar.first_open(channel, at, until, calendar.timetable.send_every)
     at = open
     for index, tally in tallies {
       invariant open <= at < until

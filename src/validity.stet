@@ -4,6 +4,13 @@ part of schedule
 pub spec fn is_valid(request: Request) -> Bool {
   has_no_repeats(request)
     and every customer in request.customers { are_known(request.regions, customer.places) }
+    and (request.send_every is not some(period) or is_even(period))
+}
+
+// A whole number of minutes, which goes into a day a whole number of times.
+pub spec fn is_even(period: Period) -> Bool {
+  micros = period.length.micros()
+  micros % (60 * 1_000_000) == 0 and (24 * 60 * 60 * 1_000_000) % micros == 0
 }
 
 pub spec fn has_no_repeats(request: Request) -> Bool {
@@ -38,6 +45,7 @@ pub spec fn has_mistake(request: Request, mistake: InvalidRequest) -> Bool {
     :unknown_region(_) | :unknown_zone(_) => any customer in request.customers {
       has_unknown(request.regions, customer.places, mistake)
     }
+    :uneven_send_every(period) => request.send_every == period and not is_even(period)
   }
 }
 

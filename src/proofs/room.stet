@@ -67,15 +67,15 @@ proof fn taking_out_keeps_rules(
   lead: Str,
   before: [Decision],
   after: [Decision],
-  places: [Place],
+  timetable: Timetable,
   caps: [Cap],
   past: [Contact],
   now: Moment,
 ) {
-  require keeps_rules(before, places, caps, past, now), is_taken_out(lead, before, after)
-  claim keeps_rules(after, places, caps, past, now)
+  require keeps_rules(before, timetable, caps, past, now), is_taken_out(lead, before, after)
+  claim keeps_rules(after, timetable, caps, past, now)
 
-  prove every decision in after { plan.is_polite(decision, places, now) }
+  prove every decision in after { plan.is_polite(decision, timetable, now) }
 
   prove every cap in caps {
     every start: Moment {
@@ -117,17 +117,17 @@ proof fn placing_keeps_rules(
   before: [Decision],
   turn: Int,
   placed: Decision,
-  places: [Place],
+  timetable: Timetable,
   caps: [Cap],
   past: [Contact],
   contacts: [Contact],
   now: Moment,
 ) {
   require 0 <= turn < before.size, before[turn].outcome is :refused(_)
-  require keeps_rules(before, places, caps, past, now)
+  require keeps_rules(before, timetable, caps, past, now)
   require loads_match(contacts, contacts_after(past, before))
-  require plan.is_right(placed, places, caps, contacts, before, now)
-  claim keeps_rules(before.with_item_at(turn, placed), places, caps, past, now)
+  require plan.is_right(placed, timetable, caps, contacts, before, now)
+  claim keeps_rules(before.with_item_at(turn, placed), timetable, caps, past, now)
 
   after = before.with_item_at(turn, placed)
   placing_adds_contact(before, turn, placed, past, contacts)
@@ -141,13 +141,13 @@ proof fn placing_keeps_rules(
 spec fn is_stuck(
   decision: Decision,
   decisions: [Decision],
-  places: [Place],
+  timetable: Timetable,
   caps: [Cap],
   past: [Contact],
   now: Moment,
 ) -> Bool {
   decision.outcome is not :refused(:cap(_)) or every t: Moment {
-    not plan.may_send(decision.message, places, caps, contacts_after(past, decisions), now, t)
+    not plan.may_send(decision.message, timetable, caps, contacts_after(past, decisions), now, t)
       and not plan.may_join(decision.message, decisions, now, t)
   }
 }
@@ -155,14 +155,14 @@ spec fn is_stuck(
 proof fn settled_refusal_stands(
   decision: Decision,
   decisions: [Decision],
-  places: [Place],
+  timetable: Timetable,
   caps: [Cap],
   past: [Contact],
   now: Moment,
 ) {
-  require keeps_rules(decisions, places, caps, past, now)
-  claim if is_settled(decision, places, now) and not is_capped(decision) {
-    is_rightly_refused(decision, decisions, places, caps, past, now)
+  require keeps_rules(decisions, timetable, caps, past, now)
+  claim if is_settled(decision, timetable, now) and not is_capped(decision) {
+    is_rightly_refused(decision, decisions, timetable, caps, past, now)
   }
 }
 
@@ -187,33 +187,35 @@ proof fn same_contacts(before: [Decision], after: [Decision], past: [Contact]) {
 proof fn explaining_changes_nothing(
   before: [Decision],
   after: [Decision],
-  places: [Place],
+  timetable: Timetable,
   caps: [Cap],
   past: [Contact],
   now: Moment,
 ) {
-  require sends_the_same(before, after), keeps_rules(before, places, caps, past, now)
+  require sends_the_same(before, after), keeps_rules(before, timetable, caps, past, now)
   require every decision in after {
-    is_rightly_refused(decision, before, places, caps, past, now)
+    is_rightly_refused(decision, before, timetable, caps, past, now)
   }
 
-  claim keeps_rules(after, places, caps, past, now) and refusals(after) <= refusals(before)
-  claim every decision in after { is_rightly_refused(decision, after, places, caps, past, now) }
+  claim keeps_rules(after, timetable, caps, past, now) and refusals(after) <= refusals(before)
+  claim every decision in after {
+    is_rightly_refused(decision, after, timetable, caps, past, now)
+  }
 
   same_contacts(before, after, past)
 }
 
 pub proof fn first_plan_keeps_rules(
   first: [Decision],
-  places: [Place],
+  timetable: Timetable,
   caps: [Cap],
   past: [Contact],
   messages: [plan.Message],
   now: Moment,
 ) {
-  require plan.is_right_plan(first, places, caps, past, messages, now)
-  claim keeps_rules(first, places, caps, past, now)
+  require plan.is_right_plan(first, timetable, caps, past, messages, now)
+  claim keeps_rules(first, timetable, caps, past, now)
   claim every decision in first {
-    decision.moved_from is none and is_settled(decision, places, now)
+    decision.moved_from is none and is_settled(decision, timetable, now)
   }
 }
