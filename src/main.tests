@@ -333,3 +333,57 @@ test "can_wait_until is any time with an offset, or null" with scenarios {
     }
   })
 }
+
+const send_every_demo: [u8] = embed "../demo/send_every.json"
+
+// Runs the demo of the sender's runs, with this JSON as its `send_every`.
+fn run_every(value: Str) -> CommandResult {
+  run_command("", input: send_every_demo.utf8_lossy().replace(`"15m"`, value))
+}
+
+test "send_every is written as a cap's period is, or null" with scenarios {
+  with_tool(() => {
+    for (value, at) in [
+      (`"15m"`, "09:15"),
+      (`"1h30m"`, "10:30"),
+      (`"120s"`, "09:08"),
+      ("null", "09:07"),
+    ] {
+      expect run_every(value)
+        == CommandResult { stdout: scheduled_line("bill", "2027-01-11T{at}:00Z") }
+    }
+  })
+}
+
+test "a refusal for lack of a run is printed as no_run" with scenarios {
+  with_tool(() => {
+    line = `{"customer":"ann","message":"bill","status":"refused","blocked_by":{"rule":"no_run"}}`
+    expect run_every(`"1d"`) == CommandResult { stdout: line + "\n" }
+  })
+}
+
+test "both times on a moved message's line are runs" with scenarios {
+  request = make_room_demo.utf8_lossy().replace(`09:00:00Z",`, `09:07:00Z", "send_every": "15m",`)
+  with_tool(() => {
+    expect run_command("", input: request).stdout.lines() == [
+      `{"customer":"ann","message":"bill","status":"scheduled",`
+        + `"at":"2027-01-12T09:15:00Z","moved_from":"2027-01-11T09:15:00Z"}`,
+      `{"customer":"ann","message":"visit","status":"scheduled","at":"2027-01-11T09:15:00Z"}`,
+    ]
+  })
+}
+
+test "a wrong send_every is named, even with no customers" with scenarios {
+  with_tool(() => {
+    for value in [`"7m"`, `"90s"`, `"0m"`, `"2d"`, `"often"`, `"-15m"`, `""`, "15"] {
+      empty =
+        `{"now":"2027-01-11T09:07:00Z","regions":[],"customers":[],"send_every":` + value + "}"
+      for run in [run_every(value), run_command("", input: empty)] {
+        expect run.exit_code == 1 and run.stdout == "" and run.stderr.contains("send_every")
+      }
+    }
+
+    expect run_every(`"7m"`).stderr
+      == "send-times: send_every is 7m0s, but must be a whole number of minutes that divides 24 hours\n"
+  })
+}

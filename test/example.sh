@@ -52,3 +52,11 @@ diff - out <<'END'
 send bill at 2027-01-16T17:00:00.000Z, first 2027-01-15T17:00:00.000Z
 send sale at 2027-01-15T17:00:00.000Z, first 2027-01-15T17:00:00.000Z
 END
+
+# A caller can give the sender's period, and print a refusal for lack of a run.
+every_90m='s|customers: \[ann\],|& send_every: Period { length: 90m },|'
+run_example -e "$every_90m"
+echo 'send bill at 2027-01-15T18:00:00.000Z' | diff - out
+
+run_example -e "$every_90m" -e 's|now + 48h|now + 5h|'
+echo 'drop bill: no run of the sender at an allowed time' | diff - out
