@@ -1,5 +1,5 @@
 // Compares the library with a slow model that calls none of its code. The model tries every half
-// hour, and each moment in between at which a rule could stop blocking.
+// hour, each moment in between at which a rule could stop blocking, and each of the sender's runs.
 import random { Rng }
 import time
 import tzdata
@@ -51,13 +51,14 @@ fn overflows(cap: Cap, contacts: [Contact], channel: Channel, at: Moment) -> Boo
   false
 }
 
-// Crosses out times one rule after another.
+// Crosses out times one rule after another. `runs` is none if the sender can send at any time.
 fn alone(
   places: [Place],
   caps: [Cap],
   contacts: [Contact],
   channel: Channel,
   fresh: [Moment],
+  runs: Set<Moment>?,
 ) -> Outcome {
   if fresh.is_empty() { return :refused(:expired) }
   for place in places {
@@ -76,6 +77,9 @@ fn alone(
   if left.is_empty() {
     return :refused(:holiday(holidays_at(places, channel, awake[0])[0]))
   }
+
+  if runs is some(listed) { left.retain(at => listed.has(at)) }
+  if left.is_empty() { return :refused(:no_run) }
 
   for cap in caps {
     left.retain(at => not overflows(cap, contacts, channel, at))
@@ -107,6 +111,22 @@ fn openings(place: Place, now: Moment) -> List<Moment> {
   moments
 }
 
+// The sender's runs in the eight days from the midnight before `now`.
+fn runs_of(request: Request) -> Set<Moment>? {
+  period = try request.send_every
+  var runs = Set<Moment>()
+  for days in 0..8 {
+    midnight = utc("{time.date(request.now + days * 24h)} 00:00")
+    var at = midnight
+    while at < midnight + 24h {
+      runs.add(at)
+      at += period.length
+    }
+  }
+
+  runs
+}
+
 // The moments to try for a message, in order. A planned contact's own time is there for a digest.
 fn times_to_try(
   request: Request,
@@ -116,6 +136,7 @@ fn times_to_try(
 ) -> List<Moment> {
   var times = List.filled_by(steps_tried, n => request.now + n * step)
   if message.not_before is some(at) { times.push(at) }
+  if runs_of(request) is some(runs) { times.extend(runs.keys()) }
   for place in places { times.extend(openings(place, request.now)) }
   for contact in contacts {
     times.push(contact.at)
@@ -147,7 +168,7 @@ data Setting { request: Request, places: List<Place>, past: List<Contact>, turns
 fn Setting.choose(self, decisions: [Decision], message: Message) -> Decision {
   contacts = contacts_in(@past, decisions)
   fresh = times_to_try(@request, @places, contacts, message)
-  var outcome = alone(@places, @request.caps, contacts, message.channel, fresh)
+  var outcome = alone(@places, @request.caps, contacts, message.channel, fresh, runs_of(@request))
   for at in fresh {
     lead = decisions.first_where(
       lead => lead.outcome == :scheduled(at)
@@ -403,6 +424,11 @@ pub fn crowded_request(seed: Int, grain: Grain) -> Request {
   Request { now, regions: [region], caps, customers: [with_waits(edit rng, customer, now, grain)] }
 }
 
+fn with_runs(request: Request, seed: Int) -> Request {
+  lengths = [5m, 15m, 16m, 45m, 1h, 90m, 4h, 288m, 12h, 24h]
+  Request { ..request, send_every: Period { length: lengths[seed.floor_mod(lengths.size)] } }
+}
+
 fn kind_of(outcome: Outcome) -> Str {
   match outcome {
     :scheduled(_) => "scheduled"
@@ -482,4 +508,28 @@ test "the model agrees on each kind of change that making room brings" {
     "scheduled to merged, sooner",
     "scheduled to scheduled, later",
   ]
+}
+
+test "the library agrees with the model on the sender's runs" (seed: Int, grain: Grain) {
+  expect_agreement(with_runs(random_request(seed, grain), seed))
+}
+
+test "the library agrees with the model on making room at runs" (seed: Int, grain: Grain) {
+  expect_agreement(with_runs(crowded_request(seed, grain), seed))
+}
+
+test "the random requests with runs often reach every kind of outcome, and moves" {
+  var counts = Map<Text, Int>()
+  for seed in 0..100 {
+    for request in [random_request(seed, :odd), crowded_request(seed, :odd)] {
+      for planned in schedule.schedule(with_runs(request, seed)) {
+        for decision in planned.decisions {
+          counts.increment(kind_of(decision.outcome))
+          if decision.moved_from is not none { counts.increment("moved") }
+        }
+      }
+    }
+  }
+
+  expect counts.size == 9 and counts.all((_, count) => count >= 20)
 }
