@@ -1,10 +1,11 @@
 #!/bin/sh
-# Whatever its places, hours and expiry times, a batch of 200 customers is planned in seconds.
+# Whatever its places, hours, runs and expiry times, a batch of 200 customers is planned in seconds.
 # This draws such batches, from fixed seeds, for the built program, $PROGRAM.
 set -eu
 
+# batch SEED SEND_EVERY_AS_JSON
 batch() {
-  awk -v seed="$1" '
+  awk -v seed="$1" -v period="$2" '
   function below(n) { seed = seed * 16807 % 2147483647; return seed % n }
   function comma(i) { return i ? "," : "" }
   function moment(year) { return sprintf("\"%04d-%02d-%02dT00:00:00Z\"", year, 1 + below(12), 1 + below(28)) }
@@ -26,7 +27,7 @@ batch() {
       }
       print "]}"
     }
-    print "],\"customers\":["
+    print "],\"send_every\":" period ",\"customers\":["
     for (c = 0; c < 200; c++) {
       printf "%s{\"id\":\"c%d\",\"places\":[", comma(c), c
       for (p = below(4); p >= 0; p--) {
@@ -44,8 +45,8 @@ batch() {
   }'
 }
 
-for seed in 1 2; do
-  batch $seed > in
-  timeout 60 "$PROGRAM" in > out || { echo "seed $seed: no plan within a minute: exit code $?"; exit 1; }
-  [ "$(grep -c '"status"' out)" = 600 ] || { echo "seed $seed: some messages have no line"; exit 1; }
+for draw in '1 null' '2 null' '3 "15m"' '4 "24h"'; do
+  batch $draw > in
+  timeout 60 "$PROGRAM" in > out || { echo "batch $draw: no plan within a minute: exit code $?"; exit 1; }
+  [ "$(grep -c '"status"' out)" = 600 ] || { echo "batch $draw: some messages have no line"; exit 1; }
 done
