@@ -10,7 +10,7 @@ import ./region { Region }
 import ./room
 import ./runs { divides_day }
 
-part validity
+part validity, proofs/schedule
 
 // `region` is the name of one of the request's regions, and `zone` is an IANA name.
 pub data PlaceName { region: Text, zone: Text }
@@ -84,6 +84,10 @@ pub fn schedule(request: Request) -> List<CustomerPlan> uses nothing {
     }
   }
 
+  claim if succeeds {
+    every planned in result { suits_sender(planned.decisions, request.send_every) }
+  }
+
   refuse_repeats(request)
   if request.send_every is some(period) and not divides_day(period) {
     fail InvalidRequest.uneven_send_every(period)
@@ -105,6 +109,7 @@ pub fn schedule(request: Request) -> List<CustomerPlan> uses nothing {
 
     // Sharing a calendar with later customers changes no plan that's already made.
     invariant every i, planned in plans { serves(planned, request, request.customers[i]) }
+    invariant every planned in plans { suits_sender(planned.decisions, request.send_every) }
 
     edit calendar = calendars.get_or_insert_by(
       customer.places,
@@ -121,12 +126,18 @@ fn plan_for(edit calendar: Calendar, request: Request, customer: Customer) -> Li
   claim identical(calendar.timetable, old calendar.timetable)
   claim is_right_for(result, calendar.timetable, request, customer)
   claim is_permutation(result.map(decision => decision.message), customer.messages)
+  claim if calendar.timetable.send_every is not some(period) or is_even(period) {
+    suits_sender(result, calendar.timetable.send_every)
+  }
 
   first = plan.plan(edit calendar, request.caps, customer.past, customer.messages, request.now)
   proof room.first_plan_keeps_rules(
     first, calendar.timetable, request.caps, customer.past, customer.messages, request.now,
   )
-  room.make_room(edit calendar, request.caps, customer.past, first, request.now)
+  spec first_plan = first
+  decisions = room.make_room(edit calendar, request.caps, customer.past, first, request.now)
+  proof final_plan_suits_sender(decisions, first_plan, calendar.timetable, request, customer)
+  decisions
 }
 
 // Whether this is a right plan for the customer, with the request's runs and their places.
@@ -154,6 +165,22 @@ pub spec fn is_right_for(
       and room.is_right_final_plan(
         decisions, first, timetable, request.caps, customer.past, request.now,
       )
+  }
+}
+
+// Staff are never told a time at which the sender is idle, and a sender with no period is never
+// blamed. This counts whole periods since 1970, so that it doesn't rest on `is_run`.
+pub spec fn suits_sender(decisions: [Decision], send_every: Period?) -> Bool {
+  opaque
+
+  every decision in decisions {
+    if send_every is some(period) {
+      length = period.length.micros()
+      (decision.outcome.time() is not some(at) or at.micros().floor_mod(length) == 0)
+        and (decision.moved_from is not some(was) or was.micros().floor_mod(length) == 0)
+    } else {
+      decision.outcome != :refused(:no_run)
+    }
   }
 }
 
