@@ -29,6 +29,8 @@ pub fn make_room(
   var decisions = save_one(edit calendar, history, first, now) else return first
   loop {
     decreases refusals(decisions)
+
+    // Each save leaves a plan that could go out as it is.
     invariant keeps_rules(decisions, calendar.timetable, caps, past, now)
     invariant is_no_worse(first, decisions) and refusals(decisions) < refusals(first)
 
@@ -193,6 +195,7 @@ fn try_moving(
   var ledger = ledger_after(history, trial)
   _ = try give_time(edit calendar, edit ledger, edit trial, refused, now, proof_only(past))
   for turn, decision in decisions {
+    // The trial breaks no rule, even while some of its messages have yet to choose.
     invariant keeps_rules(trial, calendar.timetable, history.caps, past, now)
 
     // The ledger has the trial's contacts, though no longer in turn order.
