@@ -4,6 +4,7 @@ A Stet library, with a small command, that chooses when customer reminders may g
 allowed hours, holidays, rolling caps, past contacts and pending messages. Each message comes back
 **scheduled** at its earliest permitted time, **merged** into a digest, or **refused** with the rule
 that blocked it. A message that can wait may be moved to [make room](#making-room) for one that can't.
+If your sender is a job that runs every so often, the times can match [its runs](#the-senders-runs).
 The library sends nothing, keeps nothing and doesn't read the clock.
 
 ## The command
@@ -37,7 +38,7 @@ fields as the JSON. A refusal's `Rule` prints in words, with its place, holiday 
 
 | Part | Fields |
 |-|-|
-| request | `now`, `regions`, [`caps`], `customers` |
+| request | `now`, `regions`, [`caps`], `customers`, [`send_every`] (a period, such as `15m` or `1h`) |
 | region | `name`, `hours`, [`holidays`] |
 | hours | `from` and `until` (local, `00:00` to `24:00`), [`days`] (`mon` to `sun`), [`channels`] |
 | holiday | `name`, `date` (local), [`channels`] |
@@ -69,9 +70,31 @@ The rules are applied in this order, and a refusal names the one that took away 
 | `quiet_hours` | The named place has no allowed hours before the message expires. |
 | `no_shared_hours` | Each place has some, but never all at once. |
 | `holiday` | All the shared hours are on holidays. The first is named. |
+| `no_run` | Some times are allowed, but with `send_every` the sender runs at none of them. |
 | `cap` | The named cap, with those listed before it, leaves no time. |
 
 [NOTES.md](NOTES.md) has the finer rules and limits.
+
+## The sender's runs
+A request's `send_every` says that the sender runs at 00:00 UTC each day, and then once every
+`send_every`. Messages then go only at those runs, which are the same for all customers and channels.
+Without it, a message can go at any moment.
+
+In [demo/send_every.json](demo/send_every.json), `now` is 09:07, and the request has
+`"send_every": "15m"`. So the bill waits for the next run:
+
+    {"customer":"ann","message":"bill","status":"scheduled","at":"2027-01-11T09:15:00Z"}
+
+In the library, that's `send_every: Period { length: 15m }` in the `Request`.
+
+- The period must be a whole number of minutes that divides 24 hours evenly, such as `1m`, `90m` or
+  `24h`. Any other makes the request invalid.
+- A message takes the first run that the other rules allow. One that's due exactly at a run needn't
+  wait. Each `at` and `moved_from` is the time of a run.
+- The times in the request needn't fall on runs, and are taken as they're written.
+- **Waiting for a run can cost a message its last chance.** A run is never used in quiet hours, on a
+  holiday or once the message has expired. If that leaves none, it's refused with `no_run`. With `24h`,
+  that's every message for a customer whose hours never include 00:00 UTC.
 
 ## Making room
 A message's `can_wait_until` is a time that means "move me to save another message, so long as I
@@ -108,10 +131,13 @@ each save, the tries start again from the first message that's still refused, un
 **Proved** of every call of the library ([send_times.stet](send_times.stet),
 [src/schedule.stet](src/schedule.stet), [src/validity.stet](src/validity.stet)):
 - It ends without a panic, given enough memory. How long it takes is only tested.
-- It accepts every request that has no repeated name or id and no unknown region or zone, and no
-  other. A zone is unknown if the tz database lacks it, or it's `EST`, `MST`, `GMT` or `Factory`. The
-  mistake that it reports is really there.
+- It accepts every request that has no repeated name or id, no unknown region or zone and no uneven
+  `send_every`, and no other. A zone is unknown if the tz database lacks it, or it's `EST`, `MST`,
+  `GMT` or `Factory`. A period is uneven unless it's a whole number of minutes that divides 24 hours.
+  The mistake that it reports is really there.
 - Each customer gets one plan, in the request's order.
+- With `send_every`, whatever goes out does so at one of the sender's runs, and each `moved_from` is a
+  run too. Without it, no message is refused with `no_run`.
 
 **Proved** of every plan that it returns ([src/promises.stet](src/promises.stet),
 [src/fairness.stet](src/fairness.stet), [src/blame.stet](src/blame.stet)):
@@ -124,7 +150,7 @@ each save, the tries start again from the first message that's still refused, un
 - Each message is decided exactly once, and they're listed by higher priority, then sooner expiry,
   then the order given.
 - In the first plan, each gets the earliest time that the rules and the messages ahead of it leave,
-  and is refused only if they leave none.
+  and is refused only if they leave none. The runs are one of those rules just if there's a `send_every`.
 - A customer gets exactly the first plan, unless one of their messages has `can_wait_until` and more
   of their messages go than in that plan.
 - Each message that goes in the first plan still goes, either at the same time or before its
@@ -144,6 +170,8 @@ each save, the tries start again from the first message that's still refused, un
   tested by examples, and by comparing the command with the library on random requests.
 - Which one is named when several places are quiet, or several holidays fall at once. A slow model of
   all the rules checks that, around clock changes, in zones with odd offsets and to the microsecond.
+- That a request without `send_every` gets exactly the answer that it did before there was such a
+  field. The examples and the slow model's rules from that time still hold.
 - That a refusal spells a zone's name as the request did.
 - That memory grows only with the size of the request and the zones that it names. For requests that
   make room, it was only measured by hand.
@@ -159,10 +187,11 @@ empty. The command reports a breach as an invalid request. In a caller's own cod
 **Trusted:** the claims of Stet's own libraries, and the tz database that's built into the program.
 Rebuild with a newer one when a country changes its clocks.
 
-**Speed:** 100,000 customers with 5 messages each take about a second and 250 MB. The work grows with
-the square of one customer's messages: 20,000 for one customer took 4 to 7 seconds, and 2,000 took 2
-seconds where the places share hours for only a few weeks a year. If a message expires in the year
-9999, places that never share hours cost about 15 ms, once for each such list of places and channel.
+**Speed:** 100,000 customers with 5 messages each take about a second and 250 MB, with or without
+`send_every`. The work grows with the square of one customer's messages: 20,000 for one customer took
+4 to 9 seconds, and 2,000 took 2 seconds where the places share hours for only a few weeks a year. If
+a message expires in the year 9999, places that never share hours, or never at a run, cost 15 to
+35 ms, once for each such list of places and channel.
 
 Making room adds no tries for a customer with no `can_wait_until`, or with no message that a cap
 refused. Otherwise, before each save and after the last, every refused message may try every movable
