@@ -131,10 +131,12 @@ each save, the tries start again from the first message that's still refused, un
 **Proved** of every call of the library ([send_times.stet](send_times.stet),
 [src/schedule.stet](src/schedule.stet), [src/validity.stet](src/validity.stet)):
 - It ends without a panic, given enough memory. How long it takes is only tested.
-- It accepts every request that has no repeated name or id, no unknown region or zone and no uneven
-  `send_every`, and no other. A zone is unknown if the tz database lacks it, or it's `EST`, `MST`,
-  `GMT` or `Factory`. A period is uneven unless it's a whole number of minutes that divides 24 hours.
-  The mistake that it reports is really there.
+- It rejects a request with any of these mistakes, names one that's really there, and accepts all
+  other requests:
+  - a repeated name or id
+  - an unknown region
+  - a zone that the tz database lacks, or `EST`, `MST`, `GMT` or `Factory`
+  - a `send_every` that isn't a whole number of minutes that divides 24 hours
 - Each customer gets one plan, in the request's order.
 - With `send_every`, whatever goes out does so at one of the sender's runs, and each `moved_from` is a
   run too. Without it, no message is refused with `no_run`.
@@ -149,22 +151,25 @@ each save, the tries start again from the first message that's still refused, un
   then nothing is added to it.
 - Each message is decided exactly once, and they're listed by higher priority, then sooner expiry,
   then the order given.
-- In the first plan, each gets the earliest time that the rules and the messages ahead of it leave,
-  and is refused only if they leave none. The runs are one of those rules just if there's a `send_every`.
-- A customer gets exactly the first plan, unless one of their messages has `can_wait_until` and more
-  of their messages go than in that plan.
-- Each message that goes in the first plan still goes, either at the same time or before its
-  `can_wait_until`. It has `moved_from` just if its time changed, and that's its first time. No other
-  message has it.
+- In the first plan, which is the one before [making room](#making-room), each message gets the
+  earliest time that the rules and the messages ahead of it leave. It's refused only if they leave
+  none. It waits for a run only if the request has `send_every`.
+- Making room changes a customer's plan only if one of their messages has `can_wait_until`, and more
+  of their messages go as a result.
+- Making room loses no message. One without `can_wait_until` keeps its time, and one that moves goes
+  before its `can_wait_until`.
+- Each message that moved has its time in the first plan as `moved_from`. No other message has that field.
 - A merged message goes with a scheduled one of the same customer, channel, digest name and time. So
   a message with no digest, or an empty one, never merges into another, and none merges into it.
 - A refusal names a rule that took away the last time, as in the table above, and a place, holiday or
-  cap that really did so. If a message was saved, that counts all of the final plan's contacts, and
-  no refused message has a time left in that plan, alone or in a digest.
+  cap that really did so. For a cap, that counts the past contacts and the messages ahead of it.
+- If making room saved any of a customer's messages, their refusals count all of the final plan's
+  contacts instead. No refused message then has a time left in that plan, alone or in a digest.
 
 **Only tested:**
-- That a message is saved whenever the steps above can save it, which contact moves, and just which
-  times the saved and moved messages end with. Examples and a slow model check those.
+- That making room follows [its steps](#making-room): that it saves every message that they can save,
+  moves no other contacts than they do, and gives the times that they give. Examples and a slow model
+  check that.
 - The proofs start at the library's `Request` and stop at its plans. Reading the JSON (with its
   defaults, times and periods), printing the lines, the wording of errors and the exit codes are
   tested by examples, and by comparing the command with the library on random requests.
