@@ -57,3 +57,77 @@ README.md or NOTES.md names each of these. Unless it says otherwise, a case is i
 - The library from another project, with times up to 16,000 years away and uneven periods.
 - Batches of 100,000 customers with each of `1m`, `15m` and `24h`, 1,000 holidays (9 s), and one
   customer with 100,000 past contacts.
+
+## 2027-01-07, a second review, at 7f0d963
+Two more bugs were found, and both are about speed. No wrong time, lost message or panic was seen.
+The code is the same as in the review above, so its bug and gaps still stand.
+
+### Bug 1: a long closure takes minutes
+A business that pauses a region's reminders, for a season or after a disaster, lists each day as a
+holiday. This request has one region that's closed for 365 days, and 100,000 customers in one place:
+
+    python3 -c 'import json, datetime as d; print(json.dumps({
+      "now": "2027-01-11T09:07:00Z", "send_every": "15m",
+      "caps": [{"name": "daily", "limit": 1, "per": "24h"}],
+      "regions": [{"name": "r", "hours": [{"from": "09:00", "until": "20:00"}], "holidays": [
+        {"name": "pause", "date": str(d.date(2027, 1, 11) + d.timedelta(k))} for k in range(365)]}],
+      "customers": [{"id": "c%d" % i, "places": [{"region": "r", "zone": "UTC"}],
+        "messages": [{"id": "m%d" % j, "channel": "text", "expires": "2028-06-01T00:00:00Z"}
+          for j in range(5)]} for i in range(100000)]}))' > in.json
+    time tmp/main in.json > out.jsonl
+
+- **Right answer:** the plan in seconds. The ticket asks for that with `15m` at this size, and
+  README.md says about a second, with no limit or warning on holidays. With the same holidays, and
+  `not_before` on the day that the region reopens, the same output takes 4 s.
+- **What it did:** it printed the plan after 224 s, and after 312 s on another run. Without
+  `send_every` it took 244 s. Closures of 0, 30, 90 and 180 days took 0.7, 5, 19 and 61 s.
+- The messages needn't outlive the closure. With the 365 days starting on 2026-07-01, and expiry on
+  2027-04-11, refusing them all took 195 s.
+
+### Bug 2: one customer who might be anywhere takes most of a minute
+This needs rarer input: a customer whose location is unknown, and so is given every zone (553 here),
+and a message on each channel that never expires. The request is 25 KB.
+
+    python3 -c 'import json, zoneinfo; print(json.dumps({
+      "now": "2027-01-11T09:07:00Z",
+      "regions": [{"name": "r", "hours": [{"from": "09:00", "until": "20:00"}]}],
+      "customers": [{"id": "ann", "places": [{"region": "r", "zone": z}
+          for z in sorted(zoneinfo.available_timezones()) if "/" in z],
+        "messages": [{"id": c, "channel": c, "expires": "9999-12-31T00:00:00Z"}
+          for c in ["text", "email", "phone"]]}]}))' > in.json
+    time tmp/main in.json
+
+- **Right answer:** three `no_shared_hours` refusals in about 0.1 s. README.md gives "15 to 35 ms,
+  once for each such list of places and channel", and no limit on a list's length. With expiry in
+  2030, the same output takes 0.02 s.
+- **What it did:** it printed those refusals after 50 s. On one channel, lists of 40, 100 and 418
+  zones took 0.6, 2.6 and 30 s. Gap 1 above is about many short lists, and this is a single long one.
+
+### More known gaps that could hurt a user, for the owner to decide
+Each follows from a rule or a limit in TICKET.md, README.md or NOTES.md.
+1. **A sender that plans afresh at each run may never send.** With `15m`, a job that passes its own
+   clock as `now` is told 09:30 at 09:15:00.2, and 09:45 at 09:30:00.2. So nothing is ever due. The
+   ticket's case 2 asks for this, but README.md doesn't tell such a job to pass the time of its run.
+2. **Summer time can cost a week.** In `America/New_York`, with hours of 09:00 to 10:00 on Mondays and
+   a cap of 1 per `7d`, messages go on 1, 8, 22 and 29 March 2027. The 15th is skipped, since its hour
+   begins only 167 hours after the last send. Daily hours and a cap of 1 per `24h` skip 14 March.
+3. **Making room is slow for a batch well before one customer looks crowded.** With 500,000 messages
+   that can all wait, a quarter on a banned channel and a quarter expiring soon, customers with 10, 20
+   and 40 messages each took 3, 13 and 65 s in all.
+
+### What was tried
+- 448,448 messages, ready at each quarter hour around every clock change of ten years from 2027 to
+  9998, with short hours between 23:00 and 04:00, against Python's `zoneinfo` with tz data 2025b. They
+  matched but for 15 zone names in Morocco, western and central Canada, Cuba and Moldova. Those look
+  like changes in the program's newer data, but weren't checked against it.
+- 20,000 demo requests with extreme times, periods, limits, priorities and zones mixed in. Each gave a
+  line for every message or a plain error, within 5 s.
+- Batches of 100,000 customers with 30 caps, 252 entries of hours, 100 past or 90 booked contacts
+  each, or nine zones in 100,000 orders. Each took under 5 s. One digest of 100,000 messages took 24 s.
+- A 4.5 GB request with 3,000,000 customers (23 s), slow non-blocking pipes, a closed standard output,
+  a byte-order mark, UTF-16, Latin-1, half a surrogate pair, deep nesting, near misses of the refused
+  zones' names, and a holiday on both sides of the date line.
+- Requests built in another project, with periods from a microsecond to 100 years, then encoded as
+  JSON and given to the command. They read back equal, and got the library's times.
+
+README.md's list of what's proved wasn't checked again, as the issue said to skip that.
