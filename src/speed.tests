@@ -1,5 +1,7 @@
 // Requests that could take far longer than their size suggests. test/in_seconds.sh has them at full
 // size.
+import random
+import tasks
 import ./caps { Period }
 import ./helpers { cap_of, daily, holiday, utc }
 import ./plan { Message, Outcome }
@@ -51,6 +53,18 @@ fn on_days_from(first: Str, count: Size) -> List<Outcome> {
   List.filled_by(count, n => :scheduled(utc(first) + n * 24h))
 }
 
+// What each thing that a request lists may cost, which is about five times the usual. A test counts
+// steps in place of processor time, so the answer is the same on every machine.
+const time_each = 5us
+
+fn expect_planned_in_proportion(request: Request) {
+  size = request.regions.sum(region => 1 + region.holidays.size)
+    + request.customers.sum(customer => customer.places.size + customer.messages.size)
+  limits = tasks.Limits { cpu: :total(size * time_each) }
+  expect tasks.isolated(limits: limits, () => schedule.schedule(request)).size
+    == request.customers.size
+}
+
 test "customers with regions of their own get their own holidays" {
   plans = schedule.schedule(
     request_of(
@@ -61,4 +75,18 @@ test "customers with regions of their own get their own holidays" {
   expect outcomes(plans[0]) == on_days_from("2027-01-11 09:15", 5)
   expect outcomes(plans[1])
     == on_days_from("2027-01-11 09:15", 1) + on_days_from("2027-01-13 09:00", 4)
+}
+
+test "the work goes by a request's size, however many regions it has" (seed: Int) {
+  var rng = random.new(seed)
+  regions = List.filled_by(1 + rng.below(10_000), n => region_of("region {n}"))
+  customers = List.filled_by(rng.below(2000), n => Customer {
+    ..with_five_texts("{n}", ""),
+    places: List.filled_by(1 + rng.below(3), _ => PlaceName {
+      region: "region {rng.below(regions.size)}",
+      zone: "UTC",
+    }),
+  })
+
+  expect_planned_in_proportion(request_of(regions, customers))
 }
