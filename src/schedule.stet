@@ -105,7 +105,7 @@ pub fn schedule(request: Request) -> List<CustomerPlan> uses nothing {
 
     invariant every names, _ in calendars { are_known(request.regions, names) }
     invariant every done in request.customers[..index] { are_known(request.regions, done.places) }
-    invariant plans.size == index and atlas.listed() == request.regions
+    invariant plans.size == index and atlas.listed == request.regions
 
     // Sharing a calendar with later customers changes no plan that's already made.
     invariant every i, planned in plans { serves(planned, request, request.customers[i]) }
@@ -198,34 +198,39 @@ pub spec fn are_named(places: [Place], regions: [Region], names: [PlaceName]) ->
 const misleading_zones: [Str; 4] = ["EST", "MST", "GMT", "Factory"]
 
 // One copy of each region and zone, which all the places that name it share.
-type Atlas { regions: List<Frozen<Region>>, zones: Map<Text, Frozen<Zone>> = Map() }
+type Atlas {
+  listed: ProofOnly<List<Region>>,
+  regions: Map<Text, Frozen<Region>>,
+  zones: Map<Text, Frozen<Zone>> = Map(),
+}
+  claim every name, known in @regions { known.name == name and @listed.has(known.value) }
+  claim every region in @listed { @regions.has(region.name) }
   claim every name, known in @zones {
     tzdata.load(name) is some(loaded) and identical(known.value, loaded)
   }
 
-spec fn Atlas.listed(self) -> [Region] { @regions.map(region => region.value) }
+fn Atlas.new(listed: [Region]) -> Atlas {
+  claim result.listed == listed
 
-fn Atlas.new(regions: [Region]) -> Atlas {
-  claim result.listed() == regions
-
-  Atlas { regions: regions.map(region => Frozen.of(region)) }
+  var regions = Map<Text, Frozen<Region>>()
+  for region in listed { regions[region.name] = Frozen.of(region) }
+  Atlas { listed: proof_only(listed), regions }
 }
 
 fn Atlas.look_up(edit self, names: PlaceNames) -> Places {
-  claim @regions == old @regions
-  claim succeeds == are_known(@listed(), names)
-  claim if succeeds { are_named(result, @listed(), names) }
-  claim if fails mistake { has_unknown(@listed(), names, mistake) }
+  claim @listed == old @listed
+  claim succeeds == are_known(@listed, names)
+  claim if succeeds { are_named(result, @listed, names) }
+  claim if fails mistake { has_unknown(@listed, names, mistake) }
 
   names.map(name => Place {
-    region: @regions.first_where(region => region.name == name.region)
-      else fail InvalidRequest.unknown_region(name.region),
+    region: @regions.get(name.region) else fail InvalidRequest.unknown_region(name.region),
     zone: @zone_named(name.zone) else fail InvalidRequest.unknown_zone(name.zone),
   })
 }
 
 fn Atlas.zone_named(edit self, name: Str) -> Frozen<Zone>? {
-  claim @regions == old @regions
+  claim @listed == old @listed
   claim (result is not none) == is_known_zone(name)
   claim if result is some(found) {
     tzdata.load(name) is some(loaded) and identical(found.value, loaded)
