@@ -2,9 +2,11 @@
 // size.
 import random
 import tasks
+import time
 import ./caps { Period }
 import ./helpers { cap_of, daily, holiday, utc }
 import ./plan { Message, Outcome }
+import ./refusal { ClosedDay }
 import ./region { Holiday, Region }
 import ./schedule { Customer, CustomerPlan, PlaceName, Request }
 
@@ -89,4 +91,36 @@ test "the work goes by a request's size, however many regions it has" (seed: Int
   })
 
   expect_planned_in_proportion(request_of(regions, customers))
+}
+
+fn pause(days: Size) -> List<Holiday> {
+  List.filled_by(days, n => Holiday { name: "pause", date: time.date(now + n * 24h) })
+}
+
+fn after_closure(holidays: List<Holiday>, expires: Str = "2028-06-01") -> List<Outcome> {
+  ann = with_five_texts("ann", "r", expires: expires)
+  outcomes(schedule.schedule(request_of([region_of("r", holidays)], [ann]))[0])
+}
+
+test "texts wait out a closure, in whatever order its days are listed" (seed: Int) {
+  var rng = random.new(seed), holidays = pause(365)
+  rng.shuffle(edit holidays)
+  expect after_closure(holidays) == on_days_from("2028-01-11 09:00", 5)
+}
+
+test "a text takes the one day of a closure that leaves out its channel" {
+  var holidays = pause(365)
+  for edit day in holidays {
+    if "{day.date}" == "2027-06-01" { day.channels = [:email] }
+  }
+
+  expect after_closure(holidays)
+    == on_days_from("2027-06-01 09:00", 1) + on_days_from("2028-01-11 09:00", 4)
+}
+
+test "texts that expire in a closure name its first day, wherever that's listed" {
+  (name, holidays) =
+    each(("pause", pause(365)), ("flood", pause(365)[1..] + [holiday("flood", "2027-01-11")]))
+  refusal = Outcome.refused(:holiday(ClosedDay { region: "r", name, date: time.date(now) }))
+  expect after_closure(holidays, expires: "2027-04-11") == List.filled(5, refusal)
 }
