@@ -1,14 +1,14 @@
 // Requests that could take far longer than their size suggests. test/in_seconds.sh has them at full
 // size.
-import random
+import random { Rng }
 import tasks
 import time
 import ./caps { Period }
 import ./helpers { cap_of, daily, holiday, utc }
 import ./plan { Message, Outcome }
 import ./refusal { ClosedDay }
-import ./region { Holiday, Region }
-import ./schedule { Customer, CustomerPlan, PlaceName, Request }
+import ./region { Holiday, Hours, Region, Weekday }
+import ./schedule { Customer, CustomerPlan, PlaceName, PlaceNames, Request }
 
 const now = utc("2027-01-11 09:07")
 
@@ -55,11 +55,9 @@ fn on_days_from(first: Str, count: Size) -> List<Outcome> {
   List.filled_by(count, n => :scheduled(utc(first) + n * 24h))
 }
 
-// What each thing that a request lists may cost, which is about five times the usual. A test counts
-// steps in place of processor time, so the answer is the same on every machine.
-const time_each = 5us
-
-fn expect_planned_in_proportion(request: Request) {
+// `time_each` is what each thing that the request lists may cost, and is usually about 1us. A test
+// counts steps in place of processor time, so the answer is the same on every machine.
+fn expect_planned_in_proportion(request: Request, time_each: Duration) {
   size = request.regions.sum(region => 1 + region.holidays.size)
     + request.customers.sum(customer => customer.places.size + customer.messages.size)
   limits = tasks.Limits { cpu: :total(size * time_each) }
@@ -90,7 +88,7 @@ test "the work goes by a request's size, however many regions it has" (seed: Int
     }),
   })
 
-  expect_planned_in_proportion(request_of(regions, customers))
+  expect_planned_in_proportion(request_of(regions, customers), 5us)
 }
 
 fn pause(days: Size) -> List<Holiday> {
@@ -123,4 +121,44 @@ test "texts that expire in a closure name its first day, wherever that's listed"
     each(("pause", pause(365)), ("flood", pause(365)[1..] + [holiday("flood", "2027-01-11")]))
   refusal = Outcome.refused(:holiday(ClosedDay { region: "r", name, date: time.date(now) }))
   expect after_closure(holidays, expires: "2027-04-11") == List.filled(5, refusal)
+}
+
+// Some have changed their clocks in other ways, or will, and some never change them.
+const some_zones: List<Text> = [
+  "America/Los_Angeles", "America/Denver", "America/New_York", "America/Havana", "America/Santiago",
+  "America/Sao_Paulo", "America/Nuuk", "Europe/London", "Europe/Berlin", "Africa/Casablanca",
+  "Africa/Cairo", "Asia/Gaza", "Asia/Kolkata", "Asia/Tokyo", "Australia/Sydney",
+  "Australia/Lord_Howe", "Pacific/Chatham", "UTC",
+]
+
+// The texts expire up to ten years from now.
+fn random_customer(edit rng: Rng, id: Str, places: PlaceNames) -> Customer {
+  expires = "{time.date(now + rng.below(3650) * 24h)}"
+  Customer { ..with_five_texts(id, "", expires: expires), places }
+}
+
+test "the work goes by a request's size, however long a region is closed" (seed: Int) {
+  var rng = random.new(seed), holidays = pause(rng.below(2000))
+  rng.shuffle(edit holidays)
+
+  // There's no need to list a day that has no hours anyway.
+  days = rng.sample(Weekday.all, 1 + rng.below(7))
+  holidays.retain(day => days.has(Weekday.all[day.date.weekday() - 1]))
+  region = Region { name: "r", hours: [Hours { ..daily("00:00", "24:00"), days }], holidays }
+  customers = List.filled_by(200, n => {
+    places = rng.sample(some_zones[..9], 2).map(zone => PlaceName { region: "r", zone })
+    random_customer(edit rng, "{n}", places)
+  })
+
+  expect_planned_in_proportion(request_of([region], customers), 40us)
+}
+
+test "the work goes by a request's size, however its regions share out a closure" (seed: Int) {
+  var rng = random.new(seed)
+  var regions = List.filled_by(1 + rng.below(3), n => region_of("{n}"))
+  for day in pause(rng.below(2000)) { regions[rng.below(regions.size)].holidays.push(day) }
+  zone = some_zones[rng.below(some_zones.size)]
+  places = regions.map(region => PlaceName { region: region.name, zone })
+  customers = List.filled_by(200, n => random_customer(edit rng, "{n}", places))
+  expect_planned_in_proportion(request_of(regions, customers), 20us)
 }
