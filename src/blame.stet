@@ -15,7 +15,7 @@ pub spec fn is_to_blame(
   match rule {
     :expired => until <= from
     :quiet_hours(named) => from < until and any place in places {
-      place.region.name == named.region
+      place.region().name == named.region
         and place.zone.name() == named.zone
         and not wakes(place, channel, from, until)
     }
@@ -73,9 +73,9 @@ pub spec fn is_first_shared(
 // `at`.
 pub spec fn closes(day: ClosedDay, places: [Place], channel: Channel, at: Moment) -> Bool {
   any place in places {
-    place.region.name == day.region
+    place.region().name == day.region
       and place.wall_time(at).day == day.date.day_number()
-      and any holiday in place.region.holidays {
+      and any holiday in place.region().holidays {
         holiday.name == day.name and holiday.date == day.date and holiday.channels.has(channel)
       }
   }

@@ -33,10 +33,12 @@ data Clocks { goal: Goal, offsets: List<Int> }
 // what it has searched.
 pub type Calendar {
   pub readonly timetable: Timetable,
-  longest_quiet: Map<Goal, Span> = Map(),  // The longest wait for each goal so far.
-  never_shared: Set<Clocks> = Set(),       // With these, the goal wasn't met for a whole week.
+  longest_quiet: Map<Goal, Span> = Map(),   // The longest wait for each goal so far.
+  longest_closed: Map<Goal, Span> = Map(),  // The same, for waits through holidays.
+  never_shared: Set<Clocks> = Set(),        // With these, the goal wasn't met for a whole week.
 }
   claim every goal, span in @longest_quiet { is_quiet(@timetable.places, goal, span) }
+  claim every goal, span in @longest_closed { is_closed(@timetable.places, goal, span) }
   claim every clocks in @never_shared { never_shares(@timetable.places, clocks) }
 
 pub fn Calendar.new(take places: Places, send_every: Period? = none) -> Calendar {
@@ -54,6 +56,14 @@ spec fn meets(places: [Place], goal: Goal, at: Moment) -> Bool {
 spec fn is_quiet(places: [Place], goal: Goal, span: Span) -> Bool {
   every t: Moment {
     if span.from <= t < span.until { not meets(places, goal, t) }
+  }
+}
+
+spec fn is_closed(places: [Place], goal: Goal, span: Span) -> Bool {
+  every t: Moment {
+    if span.from <= t < span.until {
+      not (is_open(places, goal.channel, t) and is_run(goal.send_every, t))
+    }
   }
 }
 
@@ -109,7 +119,7 @@ fn Calendar.search(edit self, goal: Goal, from: Moment, until: Moment) -> Moment
   claim if result is some(at) { from <= at < until and meets(@timetable.places, goal, at) }
   claim is_quiet(@timetable.places, goal, Span { from, until: result else until })
 
-  if not @timetable.places.all(place => place.region.has_hours(goal.channel)) { return none }
+  if not @timetable.places.all(place => place.region().has_hours(goal.channel)) { return none }
 
   known = @longest_quiet.get(goal)
   var at = from
@@ -204,7 +214,7 @@ pub fn Calendar.quiet_place(self, channel: Channel, from: Moment, until: Moment)
 
   for index, place in @timetable.places {
     // A place that has any hours has some each week, so this walk is short.
-    if not place.region.has_hours(channel)
+    if not place.region().has_hours(channel)
         or walk_days(@timetable.places[index..index + 1], Goal { channel }, from, until) is none {
       return place
     }
@@ -241,8 +251,22 @@ pub fn Calendar.first_open(
     decreases max((until - at).micros(), 0)
 
     at = try @first_in_hours(channel, at, until, send_every)
-    at = holiday_until(@timetable.places, channel, at) else return at
+    end = holiday_until(@timetable.places, channel, at) else return at
+    at = @extend_closure(Goal { channel, send_every }, Span { from, until: end })
   }
+}
+
+// Remembers a wait that has met a holiday, and returns how far it's known to go on. The places may
+// take turns to be closed, which no one region's holidays show.
+fn Calendar.extend_closure(edit self, goal: Goal, waited: Span) -> Moment {
+  proved require is_closed(@timetable.places, goal, waited)
+  claim identical(@timetable, old @timetable)
+  claim waited.until <= result
+    and is_closed(@timetable.places, goal, Span { ..waited, until: result })
+
+  known = longest(waited, @longest_closed.get(goal) else waited)
+  @longest_closed[goal] = known
+  if known.from <= waited.until <= known.until { known.until } else { waited.until }
 }
 
 fn holiday_until(places: [Place], channel: Channel, at: Moment) -> Moment? {

@@ -2,6 +2,7 @@
 import time
 import tzdata
 import ./caps { Cap, Period }
+import ./closures { IndexedRegion }
 import ./place { Place }
 import ./plan { Decision }
 import ./region { ClockTime, Holiday, Hours, Region }
@@ -20,7 +21,7 @@ pub fn daily(from: Str, until: Str) -> Hours {
 
 pub fn place_in(zone_name: Str, hours: List<Hours>, holidays: List<Holiday> = []) -> Place {
   Place {
-    region: Frozen.of(Region { name: "region", hours, holidays }),
+    indexed: Frozen.of(IndexedRegion.new(Region { name: "region", hours, holidays })),
     zone: Frozen.of(tzdata.load(zone_name) else panic("the test's zone is unknown")),
   }
 }

@@ -3,11 +3,10 @@
 import random { Rng }
 import time
 import tzdata
-import zone { LocalTime }
+import zone { LocalTime, Zone }
 import ./caps { Cap, Contact, Period }
 import ./channel { Channel }
 import ./helpers { daily, utc }
-import ./place { Place }
 import ./plan { Decision, Message, Outcome }
 import ./refusal { ClosedDay, FullCap, QuietPlace, Rule }
 import ./region { ClockTime, Holiday, Hours, Region, Weekday }
@@ -16,6 +15,8 @@ import ./schedule { Customer, CustomerPlan, PlaceName, Request }
 const step = 30m
 const steps_tried = 300  // Every random message has expired by then.
 const day_names: [Str; 7] = ["mon", "tue", "wed", "thu", "fri", "sat", "sun"]
+
+data Place { region: Frozen<Region>, zone: Frozen<Zone> }
 
 fn is_awake(place: Place, channel: Channel, at: Moment) -> Bool {
   wall = place.zone.to_local(at)

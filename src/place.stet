@@ -2,10 +2,13 @@
 import time
 import zone { Zone }
 import ./channel { Channel }
+import ./closures { IndexedRegion }
 import ./region { Region, WallTime }
 
 // A batch may have a place for each customer, so places share their regions and zones.
-pub data Place { region: Frozen<Region>, zone: Frozen<Zone> }
+pub data Place { indexed: Frozen<IndexedRegion>, zone: Frozen<Zone> }
+
+pub fn Place.region(self) -> read Region { @indexed.region }
 
 const micros_per_day = 86_400_000_000
 
@@ -21,7 +24,7 @@ pub fn Place.wall_time(self, at: Moment) -> WallTime {
 }
 
 pub spec fn Place.is_in_hours(self, channel: Channel, at: Moment) -> Bool {
-  @region.is_in_hours(channel, @wall_time(at))
+  @region().is_in_hours(channel, @wall_time(at))
 }
 
 // Returns `at + wait`, or the next clock change if that's sooner, since what the wall clock shows
@@ -39,12 +42,12 @@ pub fn Place.quiet_until(self, channel: Channel, at: Moment) -> Moment? {
     }
   }
 
-  wait = @region.quiet_left_today(channel, @wall_time(at))
+  wait = @region().quiet_left_today(channel, @wall_time(at))
   if wait == 0s { none } else { @advance(at, wait) }
 }
 
 pub spec fn Place.is_holiday(self, channel: Channel, at: Moment) -> Bool {
-  @region.is_holiday(channel, @wall_time(at).day)
+  @region().is_holiday(channel, @wall_time(at).day)
 }
 
 // Returns none if `at` isn't on a holiday. Otherwise it returns the next time worth trying.
@@ -52,7 +55,7 @@ pub fn Place.holiday_until(self, channel: Channel, at: Moment) -> Moment? {
   claim (result is not none) == @is_holiday(channel, at)
   claim if result is some(end) {
     at <= end and every t: Moment {
-      if at <= t < end { @is_holiday(channel, t) }
+      if at <= t < end { @is_holiday(channel, t) or not @is_in_hours(channel, t) }
     }
   }
 
@@ -60,8 +63,8 @@ pub fn Place.holiday_until(self, channel: Channel, at: Moment) -> Moment? {
   claim if result is some(end) { at < end or at + 1us == at }
 
   wall = @wall_time(at)
-  if @region.holiday_on(channel, wall.day) is none { return none }
-  @advance(at, 24h - wall.since_midnight)
+  last_day = try @indexed.closed_through(channel, wall.day)
+  @advance(at, (last_day + 1 - wall.day) * 24h - wall.since_midnight)
 }
 
 // Whether both UTC and the place's clocks show a year from 0 to 9999, as a time.Date has to.
@@ -76,13 +79,13 @@ pub proof fn follows_the_local_clock(place: Place, channel: Channel, at: Moment)
   require place.has_date(at)
 
   spec local = place.zone.to_local(at)
-  claim place.is_in_hours(channel, at) == any hours in place.region.hours {
+  claim place.is_in_hours(channel, at) == any hours in place.region().hours {
     hours.channels.has(channel)
       and hours.days.any(day => day.number() == local.date.weekday())
       and hours.from.minutes <= local.time.hour * 60 + local.time.minute < hours.until.minutes
   }
 
-  claim place.is_holiday(channel, at) == any holiday in place.region.holidays {
+  claim place.is_holiday(channel, at) == any holiday in place.region().holidays {
     holiday.channels.has(channel) and holiday.date == local.date
   }
 }

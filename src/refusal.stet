@@ -64,7 +64,7 @@ pub fn blocking_rule(
   if from >= until { return :expired }
 
   if calendar.quiet_place(channel, from, until) is some(place) {
-    return :quiet_hours(QuietPlace { region: place.region.name, zone: place.zone.name() })
+    return :quiet_hours(QuietPlace { region: place.region().name, zone: place.zone.name() })
   }
 
   in_hours = calendar.first_in_hours(channel, from, until) else return :no_shared_hours
@@ -101,8 +101,8 @@ fn closed_day(calendar: Calendar, channel: Channel, at: Moment) -> ClosedDay? {
   claim if result is some(day) { closes(day, calendar.timetable.places, channel, at) }
 
   for place in calendar.timetable.places {
-    if place.region.holiday_on(channel, place.wall_time(at).day) is some(holiday) {
-      return ClosedDay { region: place.region.name, name: holiday.name, date: holiday.date }
+    if place.indexed.holiday_on(channel, place.wall_time(at).day) is some(holiday) {
+      return ClosedDay { region: place.region().name, name: holiday.name, date: holiday.date }
     }
   }
 

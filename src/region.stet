@@ -89,6 +89,10 @@ internal fn Region.has_hours(self, channel: Channel) -> Bool {
   @hours.any(hours => hours.channels.has(channel))
 }
 
+internal fn Region.has_hours_on(self, channel: Channel, day: Int) -> Bool {
+  @hours.any(hours => hours.channels.has(channel) and hours.days.has(weekday_of(day)))
+}
+
 // Returns how long it is until the hours next begin or the day ends, or 0s if they have begun.
 internal fn Region.quiet_left_today(self, channel: Channel, wall: WallTime) -> Duration {
   claim 0s <= result <= 24h - wall.since_midnight
@@ -115,15 +119,4 @@ internal spec fn Region.is_holiday(self, channel: Channel, day: Int) -> Bool {
   any holiday in @holidays {
     holiday.date.day_number() == day and holiday.channels.has(channel)
   }
-}
-
-internal fn Region.holiday_on(self, channel: Channel, day: Int) -> read Holiday? {
-  claim (result is not none) == @is_holiday(channel, day)
-  claim if result is some(found) {
-    @holidays.has(found) and found.date.day_number() == day and found.channels.has(channel)
-  }
-
-  @holidays.first_where(
-    holiday => holiday.date.day_number() == day and holiday.channels.has(channel)
-  )
 }

@@ -4,6 +4,7 @@ import tzdata
 import zone { Zone }
 import ./calendar { Calendar, Places, Timetable }
 import ./caps { Cap, Contact, Period }
+import ./closures { IndexedRegion }
 import ./place { Place }
 import ./plan { Decision, Message }
 import ./region { Region }
@@ -186,8 +187,8 @@ pub spec fn suits_sender(decisions: [Decision], send_every: Period?) -> Bool {
 
 pub spec fn are_named(places: [Place], regions: [Region], names: [PlaceName]) -> Bool {
   places.size == names.size and every i, place in places {
-    regions.has(place.region.value)
-      and place.region.name == names[i].region
+    regions.has(place.region())
+      and place.region().name == names[i].region
       and tzdata.load(names[i].zone) is some(loaded)
       and identical(place.zone.value, loaded)
   }
@@ -200,10 +201,10 @@ const misleading_zones: [Str; 4] = ["EST", "MST", "GMT", "Factory"]
 // One copy of each region and zone, which all the places that name it share.
 type Atlas {
   listed: ProofOnly<List<Region>>,
-  regions: Map<Text, Frozen<Region>>,
+  regions: Map<Text, Frozen<IndexedRegion>>,
   zones: Map<Text, Frozen<Zone>> = Map(),
 }
-  claim every name, known in @regions { known.name == name and @listed.has(known.value) }
+  claim every name, known in @regions { known.region.name == name and @listed.has(known.region) }
   claim every region in @listed { @regions.has(region.name) }
   claim every name, known in @zones {
     tzdata.load(name) is some(loaded) and identical(known.value, loaded)
@@ -212,8 +213,8 @@ type Atlas {
 fn Atlas.new(listed: [Region]) -> Atlas {
   claim result.listed == listed
 
-  var regions = Map<Text, Frozen<Region>>()
-  for region in listed { regions[region.name] = Frozen.of(region) }
+  var regions = Map<Text, Frozen<IndexedRegion>>()
+  for region in listed { regions[region.name] = Frozen.of(IndexedRegion.new(region)) }
   Atlas { listed: proof_only(listed), regions }
 }
 
@@ -224,7 +225,7 @@ fn Atlas.look_up(edit self, names: PlaceNames) -> Places {
   claim if fails mistake { has_unknown(@listed, names, mistake) }
 
   names.map(name => Place {
-    region: @regions.get(name.region) else fail InvalidRequest.unknown_region(name.region),
+    indexed: @regions.get(name.region) else fail InvalidRequest.unknown_region(name.region),
     zone: @zone_named(name.zone) else fail InvalidRequest.unknown_zone(name.zone),
   })
 }
