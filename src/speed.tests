@@ -3,7 +3,9 @@
 import random { Rng }
 import tasks
 import time
+import tzdata
 import ./caps { Period }
+import ./channel { Channel }
 import ./helpers { cap_of, daily, holiday, utc }
 import ./plan { Message, Outcome }
 import ./refusal { ClosedDay }
@@ -161,4 +163,49 @@ test "the work goes by a request's size, however its regions share out a closure
   places = regions.map(region => PlaceName { region: region.name, zone })
   customers = List.filled_by(200, n => random_customer(edit rng, "{n}", places))
   expect_planned_in_proportion(request_of(regions, customers), 20us)
+}
+
+const office = Region { name: "r", hours: [daily("09:00", "17:00")] }
+
+fn never_expiring(
+  zones: [Str],
+  not_before: Str = "2027-01-11",
+  send_every: Duration = 15m,
+) -> List<Outcome> {
+  var ann = with_five_texts("ann", "r", zones, expires: "9999-12-31")
+  for edit message in ann.messages { message.not_before = utc("{not_before} 00:00") }
+  outcomes(schedule.schedule(request_of([office], [ann], send_every))[0])
+}
+
+test "texts that never expire wait for shared hours, if any ever come" {
+  expect never_expiring(["America/New_York", "Asia/Kolkata"])
+    == List.filled(5, Outcome.refused(:no_shared_hours))
+  pair = ["America/Los_Angeles", "Europe/London"]
+  expect never_expiring(pair) == on_days_from("2027-03-14 16:00", 5)
+  expect never_expiring(pair, not_before: "9000-01-01") == on_days_from("9000-03-09 16:00", 5)
+}
+
+test "texts that never expire wait for a run, if one ever comes" {
+  expect never_expiring(["America/New_York"], send_every: 24h)
+    == List.filled(5, Outcome.refused(:no_run))
+  expect never_expiring(["America/Los_Angeles"], "2027-04-01", 24h)
+    == on_days_from("2027-11-08 00:00", 5)
+}
+
+test "a customer who might be anywhere is reached only if all hours are allowed" {
+  ann = Customer {
+    id: "ann",
+    places: tzdata.names()
+      .filter(zone => zone.contains("/"))
+      .map(zone => PlaceName { region: "r", zone }),
+    messages: Channel.all.map(channel => Message {
+      id: channel.name,
+      channel,
+      expires: utc("9999-12-31 00:00"),
+    }),
+  }
+
+  all_day = Region { name: "r", hours: [daily("00:00", "24:00")] }
+  plans = schedule.schedule(Request { now, regions: [all_day], customers: [ann] })
+  expect outcomes(plans[0]) == List.filled(3, Outcome.scheduled(now))
 }

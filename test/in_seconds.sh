@@ -3,9 +3,11 @@
 # shouldn't make it take much longer than an ordinary batch, which takes a second or two.
 set -eu
 
+zone_names=$(tr '\n' ' ' < "$(dirname "$0")/zones.txt")
+
 # plan SECONDS AWK_CODE plans the request that the code prints, in that much processor time.
 plan() {
-  awk '
+  awk -v zone_names="$zone_names" '
   function comma(i) { return i ? "," : "" }
   function region(name, until, holidays) {
     return "{\"name\":\"" name "\",\"hours\":[{\"from\":\"09:00\",\"until\":\"" until "\"}]," \
@@ -35,6 +37,7 @@ plan() {
     print "{\"now\":\"2027-01-11T09:07:00Z\",\"send_every\":" send_every ",\"caps\":[" caps "],"
   }
   BEGIN {
+    zone_count = split(zone_names, zones)
     daily = "{\"name\":\"daily\",\"limit\":1,\"per\":\"24h\"}"
     '"$2"'
     print "]}"
@@ -71,3 +74,45 @@ closed_for_a_year 2028-06-01
 expect_count 500000 '"at":"2028-01-1[1-5]T09:00:00Z"'
 closed_for_a_year 2027-04-11
 expect_count 500000 '"rule":"holiday","region":"r","name":"pause","date":"2027-01-11"'
+
+# two_zones_each EXPIRES
+two_zones_each() {
+  plan 20 '
+    rules("\"15m\"", daily)
+    print "\"regions\":[" region("r", "17:00") "],\"customers\":["
+    texts = messages(5, "m", "text", "'"$1"'")
+    for (c = 0; c < 100000; c++) {
+      pair = c * 7919 % (zone_count * zone_count)
+      places = place("r", zones[1 + pair % zone_count]) "," place("r", zones[1 + int(pair / zone_count)])
+      customer(c, places, texts)
+    }'
+}
+
+echo 'messages that never expire'
+two_zones_each 2030-01-01
+mv out near
+two_zones_each 9999-12-31
+cmp near out
+
+echo 'messages that never expire, with one run a day'
+plan 20 '
+  rules("\"24h\"", daily)
+  print "\"regions\":[" region("r", "17:00") "],\"customers\":["
+  split("America/New_York America/Chicago America/Denver America/Los_Angeles America/Phoenix " \
+    "America/Anchorage America/Adak Pacific/Honolulu", us)
+  texts = messages(5, "m", "text", "9999-12-31")
+  for (c = 0; c < 100000; c++) {
+    places = place("r", us[1])
+    for (rest = c % 4096; rest > 0; rest = int(rest / 8)) places = places "," place("r", us[1 + rest % 8])
+    customer(c, places, texts)
+  }'
+expect_count 500000 '"rule":"no_run"'
+
+echo 'one customer who might be anywhere'
+plan 20 '
+  rules("null", "")
+  print "\"regions\":[" region("r", "20:00") "],\"customers\":["
+  for (z = 0; z < zone_count; z++) places = places comma(z) place("r", zones[z + 1])
+  list = messages(1, "t", "text", "9999-12-31") "," messages(1, "e", "email", "9999-12-31")
+  customer(0, places, list "," messages(1, "p", "phone", "9999-12-31"))'
+expect_count 3 '"rule":"no_shared_hours"'
