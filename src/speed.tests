@@ -209,3 +209,30 @@ test "a customer who might be anywhere is reached only if all hours are allowed"
   plans = schedule.schedule(Request { now, regions: [all_day], customers: [ann] })
   expect outcomes(plans[0]) == List.filled(3, Outcome.scheduled(now))
 }
+
+// Customers have regions of their own here, so no two of them share a calendar. The dearest have
+// Gaza among their zones, whose years can't be skipped until the 2080s.
+test "the work goes by a request's size, however far off its messages expire" (seed: Int) {
+  var rng = random.new(seed)
+  zones = rng.sample(some_zones, 4)
+  regions = List.filled_by(100, n => Region {
+    name: "{n}",
+    hours: [daily("09:00", "{10 + rng.below(8)}:00")],
+  })
+
+  customers = regions.map(region => {
+    their_zones = rng.sample(zones, 1 + rng.below(4))
+    var customer =
+      with_five_texts(region.name, region.name, their_zones, "{2030 + rng.below(7970)}-12-31")
+    for edit message in customer.messages {
+      if rng.chance(0.2) {
+        message.not_before = utc("{2027 + rng.below(7970)}-01-01 00:00")
+      }
+    }
+
+    customer
+  })
+
+  send_every = [15m, 4h, 24h][rng.below(3)]
+  expect_planned_in_proportion(request_of(regions, customers, send_every), 1ms)
+}
