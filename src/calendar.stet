@@ -6,6 +6,7 @@ import ./caps { Period }
 import ./channel { Channel }
 import ./place { Place }
 import ./runs { idle_until, is_run }
+import ./years { Years, is_regular, sample, start_of }
 
 part proofs/calendar
 
@@ -23,6 +24,12 @@ const week = 7 * 24h
 
 data Span { from: Moment, until: Moment }
 
+fn span_of(years: Years) -> Span {
+  claim never panics
+
+  Span { from: start_of(years.from), until: start_of(years.until) }
+}
+
 // What a search looks for: a run in the hours that the places share for a channel.
 data Goal { channel: Channel, send_every: Period? = none }
 
@@ -36,9 +43,13 @@ pub type Calendar {
   longest_quiet: Map<Goal, Span> = Map(),   // The longest wait for each goal so far.
   longest_closed: Map<Goal, Span> = Map(),  // The same, for waits through holidays.
   never_shared: Set<Clocks> = Set(),        // With these, the goal wasn't met for a whole week.
+  in_sample: Map<Goal, Bool> = Map(),       // Whether the sample years meet the goal.
 }
   claim every goal, span in @longest_quiet { is_quiet(@timetable.places, goal, span) }
   claim every goal, span in @longest_closed { is_closed(@timetable.places, goal, span) }
+  claim every goal, is_met in @in_sample {
+    is_met or is_quiet(@timetable.places, goal, span_of(sample))
+  }
   claim every clocks in @never_shared { never_shares(@timetable.places, clocks) }
 
 pub fn Calendar.new(take places: Places, send_every: Period? = none) -> Calendar {
@@ -112,6 +123,10 @@ fn steady_until(places: [Place], at: Moment, until: Moment) -> Moment {
   end
 }
 
+fn Calendar.has_hours(self, channel: Channel) -> Bool {
+  @timetable.places.all(place => place.region().has_hours(channel))
+}
+
 // Returns the first time that meets the goal. Hours and runs repeat weekly between clock
 // changes, so it looks at a week at most, and then skips to the next change.
 fn Calendar.search(edit self, goal: Goal, from: Moment, until: Moment) -> Moment? {
@@ -119,7 +134,7 @@ fn Calendar.search(edit self, goal: Goal, from: Moment, until: Moment) -> Moment
   claim if result is some(at) { from <= at < until and meets(@timetable.places, goal, at) }
   claim is_quiet(@timetable.places, goal, Span { from, until: result else until })
 
-  if not @timetable.places.all(place => place.region().has_hours(goal.channel)) { return none }
+  if not @has_hours(goal.channel) { return none }
 
   known = @longest_quiet.get(goal)
   var at = from
@@ -171,6 +186,10 @@ fn longest(a: Span, b: Span) -> Span {
   if a.until - a.from >= b.until - b.from { a } else { b }
 }
 
+fn remember(edit waits: Map<Goal, Span>, goal: Goal, waited: Span) {
+  waits[goal] = longest(waited, waits.get(goal) else waited)
+}
+
 // Returns the first time that's in the allowed hours of every place.
 pub fn Calendar.first_in_hours(
   edit self,
@@ -192,9 +211,37 @@ pub fn Calendar.first_in_hours(
 
   goal = Goal { channel, send_every }
   found = @search(goal, from, until)
-  waited = Span { from, until: found else until }
-  @longest_quiet[goal] = longest(waited, @longest_quiet.get(goal) else waited)
+  remember(edit @longest_quiet, goal, Span { from, until: found else until })
   found
+}
+
+// Searches the sample years, once for each channel. Returns true if it has just found that they
+// have no time, and so that it's worth calling `skip_regular`.
+pub fn Calendar.search_sample(edit self, channel: Channel) -> Bool {
+  claim identical(@timetable, old @timetable)
+
+  at_runs = Goal { channel, send_every: @timetable.send_every }
+  if @in_sample.has(at_runs) or not @has_hours(channel) { return false }
+
+  // A refusal also asks whether the places share any hours, at a run or not.
+  span = span_of(sample)
+  shared_from = @search(Goal { channel }, span.from, span.until)
+  is_met = shared_from is some(at) and @search(at_runs, at, span.until) is not none
+  @in_sample[Goal { channel }] = shared_from is not none
+  @in_sample[at_runs] = is_met
+  not is_met
+}
+
+// Has later searches skip these years, for each goal that the sample years don't meet.
+pub fn Calendar.skip_regular(edit self, years: Years) {
+  proved require every place in @timetable.places { is_regular(place.zone, years) }
+  claim identical(@timetable, old @timetable)
+
+  for goal, is_met in @in_sample {
+    if is_met { continue }
+    proof quiet_sample_repeats(@timetable.places, goal, years)
+    remember(edit @longest_quiet, goal, span_of(years))
+  }
 }
 
 // Whether the place, taken by itself, has some allowed hours in this time.

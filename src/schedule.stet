@@ -10,6 +10,7 @@ import ./plan { Decision, Message }
 import ./region { Region }
 import ./room
 import ./runs { divides_day }
+import ./years { Almanac }
 
 part validity, proofs/schedule
 
@@ -94,7 +95,7 @@ pub fn schedule(request: Request) -> List<CustomerPlan> uses nothing {
     fail InvalidRequest.uneven_send_every(period)
   }
 
-  var atlas = Atlas.new(request.regions)
+  var atlas = Atlas.new(request.regions), almanac = Almanac.new(request.now, last_expiry(request))
 
   // Customers in the same places share a calendar, and so share what its searches have found.
   var calendars = Map<PlaceNames, Calendar>(), plans = List<CustomerPlan>()
@@ -116,11 +117,41 @@ pub fn schedule(request: Request) -> List<CustomerPlan> uses nothing {
       customer.places,
       () => Calendar.new(atlas.look_up(customer.places), request.send_every),
     )
+    look_ahead(edit calendar, edit almanac, request, customer)
     decisions = plan_for(edit calendar, request, customer)
     plans.push(CustomerPlan { customer: customer.id, decisions })
   }
 
   plans
+}
+
+fn last_expiry(request: Request) -> Moment {
+  var last = request.now
+  for customer in request.customers {
+    for message in customer.messages { last = max(last, message.expires) }
+  }
+
+  last
+}
+
+// A shorter life is as quick to search as the sample years are.
+const long_life = 10 * 365 * 24h
+
+// Lets the calendar rule out the far future at once, if a message might wait there in vain.
+fn look_ahead(
+  edit calendar: Calendar,
+  edit almanac: Almanac,
+  request: Request,
+  customer: Customer,
+) {
+  proved require are_named(calendar.timetable.places, request.regions, customer.places)
+  claim identical(calendar.timetable, old calendar.timetable)
+
+  for message in customer.messages {
+    if message.expires - request.now > long_life and calendar.search_sample(message.channel) {
+      calendar.skip_regular(almanac.regular_in(customer.places.map(place => place.zone)))
+    }
+  }
 }
 
 fn plan_for(edit calendar: Calendar, request: Request, customer: Customer) -> List<Decision> {

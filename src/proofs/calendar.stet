@@ -1,4 +1,5 @@
-// Why one week is enough to tell whether a goal is ever met, for as long as the clocks stay put.
+// Why one week is enough to tell whether a goal is ever met, for as long as the clocks stay put,
+// and why the sample years are enough for as long as the zones are regular.
 part of calendar
 
 proof fn quiet_week_repeats(places: [Place], clocks: Clocks, start: Moment) {
@@ -28,4 +29,27 @@ proof fn quiet_repeats_weekly(places: [Place], clocks: Clocks, a: Moment, b: Mom
   require has_offsets(places, clocks.offsets, a), has_offsets(places, clocks.offsets, b)
   require not meets(places, clocks.goal, b)
   claim not meets(places, clocks.goal, a)
+}
+
+proof fn quiet_sample_repeats(places: [Place], goal: Goal, regular: Years) {
+  require is_quiet(places, goal, span_of(sample))
+  require every place in places { is_regular(place.zone, regular) }
+  decreases regular.until
+  claim is_quiet(places, goal, span_of(regular))
+
+  if regular.from < regular.until {
+    last = regular.until - 1
+    quiet_sample_repeats(places, goal, Years { ..regular, until: last })
+    prove every t: Moment {
+      if start_of(last) <= t < start_of(last + 1) { not meets(places, goal, t) }
+    } by {
+      twin_meets_alike(places, goal, last, t)
+    }
+  }
+}
+
+proof fn twin_meets_alike(places: [Place], goal: Goal, year: years.Year, at: Moment) {
+  require year < 9999 and start_of(year) <= at < start_of(year + 1)
+  require every place in places { years.is_like_twin(place.zone, year) }
+  claim meets(places, goal, at) == meets(places, goal, at + years.to_twin(year))
 }
