@@ -236,3 +236,13 @@ test "the work goes by a request's size, however far off its messages expire" (s
   send_every = [15m, 4h, 24h][rng.below(3)]
   expect_planned_in_proportion(request_of(regions, customers, send_every), 1ms)
 }
+
+test "the work goes by a request's size, however many zones its customers might be in" (seed: Int) {
+  var rng = random.new(seed)
+  customers = List.filled_by(200, n => {
+    zones = rng.sample(some_zones, some_zones.size - rng.below(2))
+    with_five_texts("{n}", "r", zones, expires: "{2030 + rng.below(100)}-12-31")
+  })
+
+  expect_planned_in_proportion(request_of([office], customers), 60us)
+}
