@@ -123,6 +123,22 @@ fn steady_until(places: [Place], at: Moment, until: Moment) -> Moment {
   end
 }
 
+// Whether the places whose clocks never change again are enough to rule out the goal. In a long
+// list they usually are, and then the others' many changes make no difference.
+fn is_quiet_for_good(places: [Place], goal: Goal, from: Moment) -> Bool {
+  require (from + week) - from == week
+  claim if result {
+    every t: Moment {
+      if from <= t { not meets(places, goal, t) }
+    }
+  }
+
+  fixed = places.filter(place => place.zone.next_change(from) is none)
+  if walk_days(fixed, goal, from, from + week) is not none { return false }
+  proof quiet_week_repeats(fixed, clocks_at(fixed, goal, from), from)
+  true
+}
+
 fn Calendar.has_hours(self, channel: Channel) -> Bool {
   @timetable.places.all(place => place.region().has_hours(channel))
 }
@@ -152,6 +168,7 @@ fn Calendar.search(edit self, goal: Goal, from: Moment, until: Moment) -> Moment
       if end - at == week {
         proof quiet_week_repeats(@timetable.places, clocks, at)
         @never_shared.add(clocks)
+        if is_quiet_for_good(@timetable.places, goal, at) { return none }
       }
     }
 
