@@ -387,3 +387,26 @@ test "a wrong send_every is named, even with no customers" with scenarios {
       == "send-times: send_every is 7m0s, but must be a whole number of minutes that divides 24 hours\n"
   })
 }
+
+test "room is made for a text, though a banned call has its turn first" with scenarios {
+  waits = `"can_wait_until":"2030-01-01T00:00:00Z","expires":`
+  request = `{"now":"2027-01-11T09:07:00Z","send_every":"15m",`
+    + `"regions":[{"name":"r","hours":[{"from":"09:00","until":"20:00"}]}],`
+    + `"caps":[{"name":"daily","limit":1,"per":"24h"},`
+    + `{"name":"no calls","limit":0,"per":"24h","channels":["phone"]}],`
+    + `"customers":[{"id":"ann","places":[{"region":"r","zone":"UTC"}],"messages":[`
+    + `{"id":"bill","channel":"text","priority":3,WAITS"2028-06-01T00:00:00Z"},`
+    + `{"id":"card","channel":"text","priority":3,WAITS"2028-06-01T00:00:00Z"},`
+    + `{"id":"call","channel":"phone","priority":2,WAITS"2028-06-01T00:00:00Z"},`
+    + `{"id":"visit","channel":"text","priority":1,WAITS"2027-01-12T00:00:00Z"}]}]}`
+  with_tool(() => {
+    expect run_command("", input: request.replace("WAITS", waits)).stdout.lines() == [
+      `{"customer":"ann","message":"bill","status":"scheduled",`
+        + `"at":"2027-01-13T09:15:00Z","moved_from":"2027-01-11T09:15:00Z"}`,
+      `{"customer":"ann","message":"card","status":"scheduled","at":"2027-01-12T09:15:00Z"}`,
+      `{"customer":"ann","message":"call","status":"refused",`
+        + `"blocked_by":{"rule":"cap","name":"no calls"}}`,
+      `{"customer":"ann","message":"visit","status":"scheduled","at":"2027-01-11T09:15:00Z"}`,
+    ]
+  })
+}

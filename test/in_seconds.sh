@@ -116,3 +116,17 @@ plan 20 '
   list = messages(1, "t", "text", "9999-12-31") "," messages(1, "e", "email", "9999-12-31")
   customer(0, places, list "," messages(1, "p", "phone", "9999-12-31"))'
 expect_count 3 '"rule":"no_shared_hours"'
+
+# Each of a customer's ten saves tries the other texts, so this takes some 8 s without the calls.
+echo 'banned calls among messages that can wait'
+plan 50 '
+  rules("\"15m\"", daily ",{\"name\":\"no calls\",\"limit\":0,\"per\":\"24h\",\"channels\":[\"phone\"]}")
+  print "\"regions\":[" region("r", "20:00") "],\"customers\":["
+  waits = ",\"can_wait_until\":\"2030-01-01T00:00:00Z\",\"priority\":"
+  list = messages(20, "bill", "text", "2028-06-01", waits 3) "," \
+    messages(10, "call", "phone", "2028-06-01", waits 2) "," \
+    messages(10, "visit", "text", "2027-01-21", waits 1)
+  for (c = 0; c < 12500; c++) customer(c, place("r", "UTC"), list)'
+expect_count 375000 '"status":"scheduled"'
+expect_count 125000 '"moved_from"'
+expect_count 125000 '"rule":"cap","name":"no calls"'
