@@ -4,7 +4,7 @@ import random { Rng }
 import tasks
 import time
 import tzdata
-import ./caps { Period }
+import ./caps { Cap, Contact, Period }
 import ./channel { Channel }
 import ./helpers { cap_of, daily, holiday, utc }
 import ./plan { Message, Outcome }
@@ -245,4 +245,33 @@ test "the work goes by a request's size, however many zones its customers might 
   })
 
   expect_planned_in_proportion(request_of([office], customers), 60us)
+}
+
+fn that_can_wait(count: Size, channel: Channel, priority: Int, expires: Moment) -> List<Message> {
+  List.filled_by(count, n => Message {
+    id: "{priority} {n}",
+    channel,
+    priority,
+    expires,
+    can_wait_until: expires,
+  })
+}
+
+// The calls are ruled out by a ban, or by past calls that fill their cap for as long as they live.
+// Each thing may cost about twice what a text does here when there are no calls.
+test "the work goes by a request's size, however many messages no move could save" (seed: Int) {
+  var rng = random.new(seed)
+  (limit, lives) = (rng.below(3), (1 + rng.below(400)) * 24h)
+  call_cap = Cap { ..cap_of("calls", limit, lives), channels: [:phone] }
+  ann = Customer {
+    ..with_five_texts("ann", "r"),
+    past: List.filled(limit, Contact { channel: :phone, at: now }),
+    messages: that_can_wait(20, :text, 3, utc("2028-06-01 00:00"))
+      + that_can_wait(rng.below(40), :phone, 2, now + lives)
+      + that_can_wait(10, :text, 1, utc("2027-01-21 00:00")),
+  }
+
+  var request = request_of([region_of("r")], [ann])
+  request.caps.insert(rng.below(2), call_cap)
+  expect_planned_in_proportion(request, 120us)
 }
