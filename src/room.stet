@@ -136,6 +136,14 @@ fn save_one(
 
     if not is_capped(refused) { continue }
 
+    // No move can save a message that a ban or the past contacts leave no time by themselves.
+    if plan.choose(edit calendar, history, [], refused.message, now) is none {
+      proof stuck_in_any_plan(
+        refused, decisions, calendar.timetable, history.caps, history.contacts, now,
+      )
+      continue
+    }
+
     if plan.choose(edit calendar, ledger, decisions, refused.message, now) is some(outcome) {
       var saved = copy decisions
       saved[turn].outcome = outcome

@@ -152,6 +152,39 @@ spec fn is_stuck(
   }
 }
 
+// More contacts leave no more room, and a digest's own contact had to fit among the past ones.
+proof fn stuck_in_any_plan(
+  decision: Decision,
+  decisions: [Decision],
+  timetable: Timetable,
+  caps: [Cap],
+  past: [Contact],
+  now: Moment,
+) {
+  require keeps_rules(decisions, timetable, caps, past, now)
+  require every t: Moment {
+    not plan.may_send(decision.message, timetable, caps, past, now, t)
+  }
+
+  claim is_stuck(decision, decisions, timetable, caps, past, now)
+
+  prove every cap in caps {
+    every start: Moment {
+      cap.load(contacts_after(past, decisions), start)
+        == cap.load(past, start) + planned_load(cap, decisions, start)
+    }
+  } by {
+    load_adds_up(cap, past, decisions, start)
+  }
+
+  prove every lead in decisions {
+    if lead.outcome is :scheduled(at) {
+      timetable.allows(lead.message.channel, at)
+        and every cap in caps { cap.has_room(past, lead.message.channel, at) }
+    }
+  }
+}
+
 proof fn settled_refusal_stands(
   decision: Decision,
   decisions: [Decision],
