@@ -161,11 +161,13 @@ fn Calendar.search(edit self, goal: Goal, from: Moment, until: Moment) -> Moment
     }
 
     change = steady_until(@timetable.places, at, until)
-    clocks = clocks_at(@timetable.places, goal, at)
-    if not @never_shared.has(clocks) {
+
+    // Most calendars never meet a quiet week, and needn't read all their clocks to know it.
+    if @never_shared.is_empty() or not @never_shared.has(clocks_at(@timetable.places, goal, at)) {
       end = min(at + week, change)
       if walk_days(@timetable.places, goal, at, end) is some(found) { return found }
       if end - at == week {
+        clocks = clocks_at(@timetable.places, goal, at)
         proof quiet_week_repeats(@timetable.places, clocks, at)
         @never_shared.add(clocks)
         if is_quiet_for_good(@timetable.places, goal, at) { return none }

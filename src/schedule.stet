@@ -134,8 +134,8 @@ fn last_expiry(request: Request) -> Moment {
   last
 }
 
-// A shorter life is as quick to search as the sample years are.
-const long_life = 10 * 365 * 24h
+// A shorter life is as quick to search as it is to rule out.
+const long_life = 20 * 365 * 24h
 
 // Lets the calendar rule out the far future at once, if a message might wait there in vain.
 fn look_ahead(
