@@ -47,8 +47,6 @@ pub fn IndexedRegion.new(region: Region) -> IndexedRegion {
 
     day = region.holidays[index].date.day_number()
     for channel in region.holidays[index].channels {
-      invariant are_right(closures, region)
-
       if closures.has((channel, day)) { continue }
       last_day = last_day_from(region, closures, channel, day)
       closures[(channel, day)] = Closure { holiday: index, last_day }

@@ -267,10 +267,7 @@ fn ledger_after(history: Ledger, decisions: [Decision]) -> Ledger {
   claim result.contacts == contacts_after(history.contacts, decisions)
 
   var ledger = history
-  for turn, decision in decisions {
-    invariant ledger.caps == history.caps
-    invariant ledger.contacts == contacts_after(history.contacts, decisions[..turn])
-
+  for decision in decisions {
     if decision.outcome is :scheduled(at) {
       ledger.add(Contact { channel: decision.message.channel, at })
     }

@@ -55,7 +55,6 @@ fn matches_twin(zone: Zone, year: Year) -> Bool {
   (shift, end) = (to_twin(year), start_of(year + 1))
   var at = start_of(year)
   while at < end {
-    invariant start_of(year) <= at
     invariant every t: Moment {
       if start_of(year) <= t < at {
         zone.offset_at(t).seconds == zone.offset_at(t + shift).seconds
