@@ -1,10 +1,7 @@
 # Notes
 
 ## Open questions about the spec
-- Which rule should a refusal name when a message has allowed times, but `send_every` puts no run in
-  them? The ticket doesn't say, and none of the old rules would be true of it (rule 7). So it names a
-  new one, `no_run`, which is applied after holidays and before caps. A caller that matches on every
-  case of `Rule` needs one more arm.
+None.
 
 ## Rules that must always hold
 1. Nobody is contacted in quiet hours or on a holiday, in any of the time zones they might be in.
@@ -25,6 +22,8 @@
 12. With `send_every`, every message that goes out does so at one of the sender's runs, and each
     `moved_from` is a run too. The runs are among the rules that 5 and 7 speak of.
 13. Without `send_every`, no message waits for a run or is refused for lack of one.
+14. A long closure, a far expiry, many regions or a banned channel doesn't turn a batch of seconds into
+    one of minutes. Speed never changes an answer: a far expiry is honored in full.
 
 ## Other rules
 - Hours, cap windows and a message's life include their start and leave out their end. So under a cap

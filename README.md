@@ -177,6 +177,9 @@ each save, the tries start again from the first message that's still refused, un
   all the rules checks that, around clock changes, in zones with odd offsets and to the microsecond.
 - That a request without `send_every` gets exactly the answer that it did before there was such a
   field. The examples and the slow model's rules from that time still hold.
+- That a long closure, a far expiry, many regions or a banned channel leaves a batch quick. Tests count
+  the steps that random requests take, and time the command on full-sized ones. The shortcuts that
+  keep it quick are covered by the proofs above.
 - That a refusal spells a zone's name as the request did.
 - That memory grows only with the size of the request and the zones that it names. For requests that
   make room, it was only measured by hand.
@@ -194,16 +197,30 @@ Rebuild with a newer one when a country changes its clocks.
 
 **Speed:** 100,000 customers with 5 messages each take about a second and 250 MB, with or without
 `send_every`. The work grows with the square of one customer's messages: 20,000 for one customer took
-4 to 9 seconds, and 2,000 took 2 seconds where the places share hours for only a few weeks a year. If
-a message expires in the year 9999, places that never share hours, or never at a run, cost 15 to
-35 ms, once for each such list of places and channel.
+4 to 9 seconds, and 2,000 took 2 seconds where the places share hours for only a few weeks a year.
+
+A closure of any length, or a region for each customer, adds little to that. A far expiry is honored
+in full, and adds little either, unless a customer's places never share hours, or never at a run.
+Ruling that out up to the year 9999 costs about 12 ms for each of their zones that changes its clocks,
+once in a request, which is 2.5 seconds for all the world's. It also costs about 50 µs for each such
+list of places and channel.
+
+Two rarer requests stay slower. The cost is for each list of places and channel, so it only adds up
+when most customers have a list, or a region, of their own:
+
+| Request | Cost | For 100,000 lists |
+|-|-|-|
+| A far expiry, and places that never share hours or a run, with `Asia/Gaza` or `Asia/Hebron` among them. Those zones' clock changes follow no yearly rule until 2087, so the years up to then are searched. | 0.25 ms with two zones, and about 1 ms with four | 25 s with two zones |
+| A closure that a customer's regions share out, as when each closes every other day | About 0.2 µs each time that it passes from one region to another | 8 s for a year of single days |
 
 Making room adds no tries for a customer with no `can_wait_until`, or with no message that a cap
-refused. Otherwise, before each save and after the last, every refused message may try every movable
-contact, and each try goes over all of that customer's messages and past contacts. So at worst the
-work grows with about the fourth power of one customer's messages. With `can_wait_until` on every
-message, 100,000 customers with 5 messages each took about 2 seconds. One customer, with half of
-their messages refused at first, took:
+refused. Nor are any moves tried for a message that a ban or the past contacts rule out by
+themselves. Otherwise, before each save and after the last, every refused message may try every
+movable contact, and each try goes over all of that customer's messages and past contacts. So at
+worst the work grows with about the fourth power of one customer's messages. With `can_wait_until`
+on every message, 100,000 customers with 5 messages each took about 2 seconds, and 12,500 customers
+with 30 texts each, 10 of them saved, took 7 seconds. Ten banned calls each made that 9 seconds, and
+50 made it 16. One customer, with half of their messages refused at first, took:
 
 | Messages | If all can be saved | If the first half of those can't be |
 |-|-|-|

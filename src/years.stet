@@ -12,8 +12,9 @@ pub type Year = Int where 0 <= it <= 9999
 // From the start of one year up to the start of another.
 pub data Years { from: Year, until: Year }
 
-// With no leap day in 2200, these begin on each weekday in turn. They come well after the last
-// change that the tz database lists by date, which is in the 2080s.
+// With no leap day in 2200, these begin on each weekday in turn, and an eighth follows for a twin
+// that needs a 366th day. They come well after the last change that the tz database lists by date,
+// which is in the 2080s.
 pub const sample = Years { from: 2196, until: 2204 }
 
 // Counts from 1 January 1970.
