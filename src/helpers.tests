@@ -1,11 +1,12 @@
-// Short ways to write the tests' inputs.
+// Short ways to write the tests' inputs, and to read their plans.
 import time
 import tzdata
-import ./caps { Cap, Period }
+import ./caps { Cap, Contact, Period }
 import ./closures { IndexedRegion }
 import ./place { Place }
-import ./plan { Decision }
+import ./plan { Decision, Message }
 import ./region { ClockTime, Holiday, Hours, Region }
+import ./schedule { Customer, PlaceName, Request }
 
 // Reads a time such as "2027-01-06 14:00".
 pub fn utc(text: Str) -> Moment {
@@ -37,11 +38,56 @@ pub fn cap_of(name: Str, limit: Size, per: Duration) -> Cap {
 // Reads a day and time in January 2027, such as "11 09:00".
 pub fn jan(text: Str) -> Moment { utc("2027-01-{text}") }
 
+pub const one_a_day = cap_of("daily", 1, 24h)
+
+pub fn region_of(name: Str, holidays: List<Holiday> = []) -> Region {
+  Region { name, hours: [daily("09:00", "20:00")], holidays }
+}
+
+pub fn customer_of(
+  id: Str,
+  messages: List<Message>,
+  zones: List<Text> = ["UTC"],
+  region: Str = "r",
+) -> Customer {
+  Customer { id, places: zones.map(zone => PlaceName { region, zone }), messages }
+}
+
+// 11 January 2027 is a Monday.
+pub fn request_of(
+  customers: List<Customer>,
+  regions: List<Region> = [region_of("r")],
+  caps: List<Cap> = [one_a_day],
+  now: Moment = jan("11 09:07"),
+  send_every: Duration? = none,
+) -> Request {
+  Request { now, regions, caps, customers, send_every: send_every.map(length => Period { length }) }
+}
+
+// Plans for one customer, with hours of 09:00 to 20:00, and puts each decision in words.
+pub fn planned(
+  messages: List<Message>,
+  now: Moment = jan("11 09:00"),
+  send_every: Duration? = none,
+  caps: List<Cap> = [one_a_day],
+  past: List<Contact> = [],
+  zones: List<Text> = ["UTC"],
+  holidays: List<Holiday> = [],
+) -> List<Text> {
+  ann = Customer { ..customer_of("ann", messages, zones), past }
+  described(request_of([ann], [region_of("r", holidays)], caps, now, send_every))
+}
+
+// Plans the request, and puts each decision in words.
+pub fn described(request: Request) -> List<Text> {
+  schedule.schedule(request).flat_map(customer_plan => customer_plan.decisions.map(describe))
+}
+
 fn jan_text(at: Moment) -> Text {
   "{at}".trim_prefix("2027-01-").trim_suffix(":00.000Z").replace("T", " ")
 }
 
-pub fn describe(decision: Decision) -> Text {
+fn describe(decision: Decision) -> Text {
   outcome = match decision.outcome {
     :scheduled(at) => jan_text(at)
     :merged(at, into) => "{jan_text(at)} with {into}"

@@ -1,9 +1,6 @@
-import ./helpers { cap_of, daily, describe, holiday, jan, utc }
+import ./helpers { cap_of, holiday, jan, one_a_day, planned }
 import ./plan { Message }
-import ./region { Holiday, Region }
-import ./schedule { Customer, PlaceName, Request }
 
-const one_a_day = cap_of("daily", 1, 24h)
 const visit = Message { id: "visit", channel: :text, priority: 1, expires: jan("11 18:00") }
 
 const bill = Message {
@@ -15,25 +12,6 @@ const bill = Message {
 }
 
 const card = Message { ..bill, id: "card", priority: 2 }
-
-// Plans for one customer at 09:00 on the 11th, with hours of 09:00 to 20:00.
-fn planned(
-  messages: List<Message>,
-  caps: List<Cap> = [one_a_day],
-  past: List<Contact> = [],
-  zones: List<Text> = ["UTC"],
-  holidays: List<Holiday> = [],
-) -> List<Text> {
-  places = zones.map(zone => PlaceName { region: "r", zone })
-  plans = schedule.schedule(Request {
-    now: jan("11 09:00"),
-    regions: [Region { name: "r", hours: [daily("09:00", "20:00")], holidays }],
-    caps,
-    customers: [Customer { id: "ann", places, past, messages }],
-  })
-
-  plans[0].decisions.map(describe)
-}
 
 test "a bill that can wait makes room for a visit, and otherwise stays" {
   expect planned([bill, visit]) == ["bill 12 09:00, was 11 09:00", "visit 11 09:00"]
@@ -98,9 +76,9 @@ test "two contacts are never taken out together" {
 
 test "contacts are tried in reverse turn order" {
   caps: List<Cap> = [cap_of("daily", 2, 24h)]
-  expect planned([bill, card, visit], caps)
+  expect planned([bill, card, visit], caps: caps)
     == ["bill 11 09:00", "card 12 09:00, was 11 09:00", "visit 11 09:00"]
-  expect planned([bill, Message { ..card, can_wait_until: jan("12 00:00") }, visit], caps)
+  expect planned([bill, Message { ..card, can_wait_until: jan("12 00:00") }, visit], caps: caps)
     == ["bill 12 09:00, was 11 09:00", "card 11 09:00", "visit 11 09:00"]
 }
 
@@ -131,9 +109,9 @@ test "a refusal names the cap that blocks it in the final plan, if any message w
     expires: jan("12 10:00"),
   }
 
-  expect planned([at_noon, visit, sale], caps)
+  expect planned([at_noon, visit, sale], caps: caps)
     == ["bill 18 09:00, was 11 12:00", "visit 11 09:00", `sale cap "weekly"`]
-  expect planned([Message { ..at_noon, can_wait_until: none }, visit, sale], caps)
+  expect planned([Message { ..at_noon, can_wait_until: none }, visit, sale], caps: caps)
     == ["bill 11 12:00", `visit cap "daily"`, `sale cap "daily"`]
 }
 
@@ -141,7 +119,7 @@ test "if nothing is saved, a refusal counts only the contacts ahead of it" {
   caps: List<Cap> = [cap_of("daily", 2, 24h), Cap { ..cap_of("texts", 1, 24h), channels: [:text] }]
   stuck = Message { ..bill, can_wait_until: jan("12 00:00") }
   news = Message { ..visit, id: "news", channel: :email, priority: 0 }
-  expect planned([stuck, visit, news], caps)
+  expect planned([stuck, visit, news], caps: caps)
     == ["bill 11 09:00", `visit cap "texts"`, "news 11 09:00"]
 }
 

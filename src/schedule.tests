@@ -1,61 +1,47 @@
 import random
 import tasks
 import time
-import ./helpers { cap_of, daily, utc }
+import ./helpers { cap_of, customer_of, daily, jan, request_of, utc }
 import ./plan { Outcome }
 import ./refusal { FullCap }
 import ./region { Holiday }
 
-const now = utc("2027-01-06 03:00")
-
-fn customer_in(id: Str, region: Str, zone: Str) -> Customer {
-  Customer {
-    id,
-    places: [PlaceName { region, zone }],
-    messages: [Message { id: "bill", channel: :text, expires: now + 48h }],
-  }
-}
-
-fn request_for(customers: List<Customer>) -> Request {
-  Request {
-    now,
-    regions: [
-      Region { name: "early", hours: [daily("08:00", "20:00")] },
-      Region { name: "late", hours: [daily("10:00", "20:00")] },
-    ],
-    caps: [cap_of("daily", 1, 24h)],
-    customers,
-  }
-}
+const now = jan("11 09:07")
+const bill = Message { id: "bill", channel: :text, expires: now + 48h }
+const early = Region { name: "early", hours: [daily("08:00", "20:00")] }
 
 test "each customer has their own region, zone and caps" {
-  plans = schedule(request_for([
-    customer_in("ann", "early", "Europe/London"),
-    customer_in("bob", "late", "Europe/London"),
-    customer_in("cy", "early", "Asia/Kolkata"),
-    customer_in("di", "early", "Europe/London"),
-  ]))
+  late = Region { name: "late", hours: [daily("10:00", "20:00")] }
+  customers: List<Customer> = [
+    customer_of("ann", [bill], ["Europe/London"], "early"),
+    customer_of("bob", [bill], ["Europe/London"], "late"),
+    customer_of("cy", [bill], ["Asia/Kolkata"], "early"),
+    customer_of("di", [bill], ["Europe/London"], "early"),
+  ]
+  plans = schedule(request_of(customers, [early, late], now: jan("11 03:00")))
   expect plans.map(each_plan => (each_plan.customer, each_plan.decisions[0].outcome.time())) == [
-    ("ann", some(utc("2027-01-06 08:00"))),
-    ("bob", some(utc("2027-01-06 10:00"))),
-    ("cy", some(now)),
-    ("di", some(utc("2027-01-06 08:00"))),
+    ("ann", some(jan("11 08:00"))),
+    ("bob", some(jan("11 10:00"))),
+    ("cy", some(jan("11 03:00"))),
+    ("di", some(jan("11 08:00"))),
   ]
 }
 
 test "there may be no customers, or no messages" {
-  expect schedule(request_for([])).is_empty()
-  expect schedule(request_for([Customer { ..customer_in("ann", "early", "UTC"), messages: [] }]))
+  expect schedule(request_of([])).is_empty()
+  expect schedule(request_of([customer_of("ann", [])]))
     == [CustomerPlan { customer: "ann", decisions: [] }]
 }
 
 test "an unknown place is never guessed" {
-  expect schedule(request_for([customer_in("ann", "mars", "UTC")])) fails :unknown_region("mars")
-  expect schedule(request_for([customer_in("ann", "early", "Mars")])) fails :unknown_zone("Mars")
+  expect schedule(request_of([customer_of("ann", [bill], region: "mars")])) fails :unknown_region(
+    "mars"
+  )
+  expect schedule(request_of([customer_of("ann", [bill], ["Mars"])])) fails :unknown_zone("Mars")
 }
 
 fn is_accepted(zone: Str) -> Bool {
-  _ = schedule(request_for([customer_in("ann", "early", zone)])) catch _ { return false }
+  _ = schedule(request_of([customer_of("ann", [bill], [zone])])) catch _ { return false }
   true
 }
 
@@ -88,32 +74,32 @@ test "no accepted zone misses the summer time of a place that goes by its name" 
 }
 
 test "repeats are refused" {
-  ann = customer_in("ann", "early", "UTC")
-  valid = request_for([ann])
+  ann = customer_of("ann", [bill])
+  valid = request_of([ann])
   expect schedule(Request {
     ..valid,
     regions: valid.regions + valid.regions,
-  }) fails :repeated_region("early")
+  }) fails :repeated_region("r")
 
   expect schedule(Request { ..valid, caps: valid.caps + valid.caps }) fails :repeated_cap("daily")
-  expect schedule(request_for([ann, ann])) fails :repeated_customer("ann")
-  expect schedule(request_for([
+  expect schedule(request_of([ann, ann])) fails :repeated_customer("ann")
+  expect schedule(request_of([
     Customer { ..ann, messages: ann.messages + ann.messages },
   ])) fails :repeated_message("ann", "bill")
 }
 
 test "a mistake is found in a later customer, even one with no messages" {
-  ann = customer_in("ann", "early", "UTC")
-  bob = customer_in("bob", "early", "UTC")
+  ann = customer_of("ann", [bill])
+  bob = customer_of("bob", [bill])
   lost = Customer {
     ..bob,
-    places: bob.places + [PlaceName { region: "late", zone: "" }],
+    places: bob.places + [PlaceName { region: "r", zone: "" }],
     messages: [],
   }
 
-  expect schedule(request_for([ann, lost])) fails :unknown_zone("")
+  expect schedule(request_of([ann, lost])) fails :unknown_zone("")
   again = Customer { ..ann, messages: [] }
-  expect schedule(request_for([ann, bob, again])) fails :repeated_customer("ann")
+  expect schedule(request_of([ann, bob, again])) fails :repeated_customer("ann")
 }
 
 test "each mistake is put in words" {
@@ -130,8 +116,8 @@ test "the first and last days of the calendar" {
     ("9999-12-31", "Europe/London", "9999-12-31 08:00"),
   )
   message = Message { id: "bill", channel: :text, expires: utc("9999-12-31 23:59") }
-  customer = Customer { ..customer_in("ann", "early", zone), messages: [message] }
-  plans = schedule(Request { ..request_for([customer]), now: utc("{date} 00:00") })
+  customer = customer_of("ann", [message], [zone], "early")
+  plans = schedule(request_of([customer], [early], now: utc("{date} 00:00")))
   expect plans[0].decisions[0].outcome == :scheduled(utc(expected))
 }
 
@@ -169,9 +155,12 @@ test "the largest priorities, limits and periods" {
   }
 
   high = Message { ..low, id: "high", priority: Int.max_value() }
-  customer = Customer { ..customer_in("ann", "early", "UTC"), messages: [low, high] }
-  caps = [cap_of("plenty", 1 << 56, 24h), cap_of("once ever", 1, Duration.from_ms(Int.max_value()))]
-  decisions = schedule(Request { ..request_for([customer]), caps })[0].decisions
+  customer = customer_of("ann", [low, high], region: "early")
+  caps: List<Cap> = [
+    cap_of("plenty", 1 << 56, 24h),
+    cap_of("once ever", 1, Duration.from_ms(Int.max_value())),
+  ]
+  decisions = schedule(request_of([customer], [early], caps, jan("06 03:00")))[0].decisions
   expect decisions == [
     Decision { message: high, outcome: :scheduled(utc("2027-01-06 08:00")) },
     Decision { message: low, outcome: :refused(:cap(FullCap { name: "once ever" })) },
@@ -198,7 +187,7 @@ fn expect_planned_within(memory: Int, request: Request) {
 test "a region's holidays take no more memory for each list of places" {
   names = tzdata.names()[..40].map(zone => PlaceName { region: "r", zone })
   customers = List.filled_by(40 * 40, n => Customer {
-    ..customer_in("{n}", "r", "UTC"),
+    ..customer_of("{n}", [bill]),
     places: [names[n / 40], names[n % 40]],
   })
 
@@ -214,7 +203,7 @@ test "memory goes by the size of the request, whichever parts of it are large" (
   regions = List.filled_by(1 + rng.below(3), n => region_with_holidays("{n}", rng.below(100)))
   caps = List.filled_by(rng.below(10), n => cap_of("{n}", 1, 24h))
   customers = List.filled_by(rng.below(100), n => Customer {
-    ..customer_in("{n}", "0", "UTC"),
+    ..customer_of("{n}", [bill]),
     places: List.filled_by(1 + rng.below(4), _ => PlaceName {
       region: "{rng.below(regions.size)}",
       zone: zones[rng.below(zones.size)],

@@ -4,9 +4,9 @@ import random { Rng }
 import tasks
 import time
 import tzdata
-import ./caps { Cap, Contact, Period }
+import ./caps { Cap, Contact }
 import ./channel { Channel }
-import ./helpers { cap_of, daily, holiday, utc }
+import ./helpers { cap_of, customer_of, daily, holiday, region_of, request_of, utc }
 import ./plan { Message, Outcome }
 import ./refusal { ClosedDay }
 import ./region { Holiday, Hours, Region, Weekday }
@@ -14,39 +14,15 @@ import ./schedule { Customer, CustomerPlan, PlaceName, PlaceNames, Request }
 
 const now = utc("2027-01-11 09:07")
 
-fn region_of(name: Str, holidays: List<Holiday> = []) -> Region {
-  Region { name, hours: [daily("09:00", "20:00")], holidays }
-}
-
 fn with_five_texts(
   id: Str,
   region: Str,
-  zones: [Str] = ["UTC"],
+  zones: List<Text> = ["UTC"],
   expires: Str = "2028-06-01",
 ) -> Customer {
-  Customer {
-    id,
-    places: zones.map(zone => PlaceName { region, zone }),
-    messages: List.filled_by(5, n => Message {
-      id: "{n}",
-      channel: :text,
-      expires: utc("{expires} 00:00"),
-    }),
-  }
-}
-
-fn request_of(
-  regions: List<Region>,
-  customers: List<Customer>,
-  send_every: Duration = 15m,
-) -> Request {
-  Request {
-    now,
-    regions,
-    caps: [cap_of("daily", 1, 24h)],
-    customers,
-    send_every: Period { length: send_every },
-  }
+  texts =
+    List.filled_by(5, n => Message { id: "{n}", channel: :text, expires: utc("{expires} 00:00") })
+  customer_of(id, texts, zones, region)
 }
 
 fn outcomes(planned: CustomerPlan) -> List<Outcome> {
@@ -70,8 +46,9 @@ fn expect_planned_in_proportion(request: Request, time_each: Duration) {
 test "customers with regions of their own get their own holidays" {
   plans = schedule.schedule(
     request_of(
-      [region_of("ann's"), region_of("bob's", [holiday("rest", "2027-01-12")])],
       [with_five_texts("ann", "ann's"), with_five_texts("bob", "bob's")],
+      [region_of("ann's"), region_of("bob's", [holiday("rest", "2027-01-12")])],
+      send_every: 15m,
     )
   )
   expect outcomes(plans[0]) == on_days_from("2027-01-11 09:15", 5)
@@ -90,7 +67,7 @@ test "the work goes by a request's size, however many regions it has" (seed: Int
     }),
   })
 
-  expect_planned_in_proportion(request_of(regions, customers), 5us)
+  expect_planned_in_proportion(request_of(customers, regions, send_every: 15m), 5us)
 }
 
 fn pause(days: Size) -> List<Holiday> {
@@ -99,7 +76,7 @@ fn pause(days: Size) -> List<Holiday> {
 
 fn after_closure(holidays: List<Holiday>, expires: Str = "2028-06-01") -> List<Outcome> {
   ann = with_five_texts("ann", "r", expires: expires)
-  outcomes(schedule.schedule(request_of([region_of("r", holidays)], [ann]))[0])
+  outcomes(schedule.schedule(request_of([ann], [region_of("r", holidays)], send_every: 15m))[0])
 }
 
 test "texts wait out a closure, in whatever order its days are listed" (seed: Int) {
@@ -152,7 +129,7 @@ test "the work goes by a request's size, however long a region is closed" (seed:
     random_customer(edit rng, "{n}", places)
   })
 
-  expect_planned_in_proportion(request_of([region], customers), 40us)
+  expect_planned_in_proportion(request_of(customers, [region], send_every: 15m), 40us)
 }
 
 test "the work goes by a request's size, however its regions share out a closure" (seed: Int) {
@@ -162,25 +139,25 @@ test "the work goes by a request's size, however its regions share out a closure
   zone = some_zones[rng.below(some_zones.size)]
   places = regions.map(region => PlaceName { region: region.name, zone })
   customers = List.filled_by(200, n => random_customer(edit rng, "{n}", places))
-  expect_planned_in_proportion(request_of(regions, customers), 20us)
+  expect_planned_in_proportion(request_of(customers, regions, send_every: 15m), 20us)
 }
 
 const office = Region { name: "r", hours: [daily("09:00", "17:00")] }
 
 fn never_expiring(
-  zones: [Str],
+  zones: List<Text>,
   not_before: Str = "2027-01-11",
   send_every: Duration = 15m,
 ) -> List<Outcome> {
   var ann = with_five_texts("ann", "r", zones, expires: "9999-12-31")
   for edit message in ann.messages { message.not_before = utc("{not_before} 00:00") }
-  outcomes(schedule.schedule(request_of([office], [ann], send_every))[0])
+  outcomes(schedule.schedule(request_of([ann], [office], send_every: send_every))[0])
 }
 
 test "texts that never expire wait for shared hours, if any ever come" {
   expect never_expiring(["America/New_York", "Asia/Kolkata"])
     == List.filled(5, Outcome.refused(:no_shared_hours))
-  pair = ["America/Los_Angeles", "Europe/London"]
+  pair: List<Text> = ["America/Los_Angeles", "Europe/London"]
   expect never_expiring(pair) == on_days_from("2027-03-14 16:00", 5)
   expect never_expiring(pair, not_before: "9000-01-01") == on_days_from("9000-03-09 16:00", 5)
 }
@@ -234,7 +211,7 @@ test "the work goes by a request's size, however far off its messages expire" (s
   })
 
   send_every = [15m, 4h, 24h][rng.below(3)]
-  expect_planned_in_proportion(request_of(regions, customers, send_every), 1ms)
+  expect_planned_in_proportion(request_of(customers, regions, send_every: send_every), 1ms)
 }
 
 test "the work goes by a request's size, however many zones its customers might be in" (seed: Int) {
@@ -244,7 +221,7 @@ test "the work goes by a request's size, however many zones its customers might 
     with_five_texts("{n}", "r", zones, expires: "{2030 + rng.below(100)}-12-31")
   })
 
-  expect_planned_in_proportion(request_of([office], customers), 60us)
+  expect_planned_in_proportion(request_of(customers, [office], send_every: 15m), 60us)
 }
 
 fn that_can_wait(count: Size, channel: Channel, priority: Int, expires: Moment) -> List<Message> {
@@ -271,7 +248,7 @@ test "the work goes by a request's size, however many messages no move could sav
       + that_can_wait(10, :text, 1, utc("2027-01-21 00:00")),
   }
 
-  var request = request_of([region_of("r")], [ann])
+  var request = request_of([ann], send_every: 15m)
   request.caps.insert(rng.below(2), call_cap)
   expect_planned_in_proportion(request, 120us)
 }
