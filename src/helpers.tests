@@ -4,9 +4,9 @@ import tzdata
 import ./caps { Cap, Contact, Period }
 import ./closures { IndexedRegion }
 import ./place { Place }
-import ./plan { Decision, Message }
+import ./plan { Decision, Message, Outcome }
 import ./region { ClockTime, Holiday, Hours, Region }
-import ./schedule { Customer, PlaceName, Request }
+import ./schedule { Customer, CustomerPlan, PlaceName, Request }
 
 // Reads a time such as "2027-01-06 14:00".
 pub fn utc(text: Str) -> Moment {
@@ -44,6 +44,13 @@ pub fn region_of(name: Str, holidays: List<Holiday> = []) -> Region {
   Region { name, hours: [daily("09:00", "20:00")], holidays }
 }
 
+pub const office = Region { name: "r", hours: [daily("09:00", "17:00")] }
+
+// A holiday on each day from 11 January 2027.
+pub fn pause(days: Size) -> List<Holiday> {
+  List.filled_by(days, n => Holiday { name: "pause", date: time.date(jan("11 00:00") + n * 24h) })
+}
+
 pub fn customer_of(
   id: Str,
   messages: List<Message>,
@@ -51,6 +58,17 @@ pub fn customer_of(
   region: Str = "r",
 ) -> Customer {
   Customer { id, places: zones.map(zone => PlaceName { region, zone }), messages }
+}
+
+pub fn with_five_texts(
+  id: Str,
+  region: Str,
+  zones: List<Text> = ["UTC"],
+  expires: Str = "2028-06-01",
+) -> Customer {
+  texts =
+    List.filled_by(5, n => Message { id: "{n}", channel: :text, expires: utc("{expires} 00:00") })
+  customer_of(id, texts, zones, region)
 }
 
 // 11 January 2027 is a Monday.
@@ -81,6 +99,14 @@ pub fn planned(
 // Plans the request, and puts each decision in words.
 pub fn described(request: Request) -> List<Text> {
   schedule.schedule(request).flat_map(customer_plan => customer_plan.decisions.map(describe))
+}
+
+pub fn outcomes(customer_plan: CustomerPlan) -> List<Outcome> {
+  customer_plan.decisions.map(decision => decision.outcome)
+}
+
+pub fn on_days_from(first: Str, count: Size) -> List<Outcome> {
+  List.filled_by(count, n => :scheduled(utc(first) + n * 24h))
 }
 
 fn jan_text(at: Moment) -> Text {

@@ -2,7 +2,6 @@ import random
 import tasks
 import time
 import ./helpers { cap_of, customer_of, daily, jan, request_of, utc }
-import ./plan { Outcome }
 import ./refusal { FullCap }
 import ./region { Holiday }
 
@@ -119,31 +118,6 @@ test "the first and last days of the calendar" {
   customer = customer_of("ann", [message], [zone], "early")
   plans = schedule(request_of([customer], [early], now: utc("{date} 00:00")))
   expect plans[0].decisions[0].outcome == :scheduled(utc(expected))
-}
-
-// São Paulo's clocks matched Noronha's only in summer time, which it gave up in 2019.
-test "a message that never expires gets hours that won't come again" {
-  (ready, expected) = each(
-    ("2018-06-01 00:00", Outcome.scheduled(utc("2018-11-04 11:00"))),
-    ("2019-02-16 11:30", Outcome.scheduled(utc("2019-02-16 11:30"))),
-    ("2019-02-16 12:00", Outcome.refused(:no_shared_hours)),
-  )
-  ann = Customer {
-    id: "ann",
-    places: ["America/Sao_Paulo", "America/Noronha"].map(zone => PlaceName { region: "r", zone }),
-    messages: [
-      Message {
-        id: "bill",
-        channel: :text,
-        not_before: utc(ready),
-        expires: utc("9999-12-31 00:00"),
-      },
-    ],
-  }
-
-  regions = [Region { name: "r", hours: [daily("09:00", "10:00")] }]
-  plans = schedule(Request { now: utc("2010-01-01 00:00"), regions, customers: [ann] })
-  expect plans[0].decisions[0].outcome == expected
 }
 
 test "the largest priorities, limits and periods" {

@@ -1,37 +1,16 @@
-// Requests that could take far longer than their size suggests. test/in_seconds.sh has them at full
-// size.
+// Limits the work on requests that could take far longer than their size suggests. The scripts in
+// test/ time them at full size.
 import random { Rng }
 import tasks
 import time
-import tzdata
 import ./caps { Cap, Contact }
 import ./channel { Channel }
-import ./helpers { cap_of, customer_of, daily, holiday, region_of, request_of, utc }
-import ./plan { Message, Outcome }
-import ./refusal { ClosedDay }
-import ./region { Holiday, Hours, Region, Weekday }
-import ./schedule { Customer, CustomerPlan, PlaceName, PlaceNames, Request }
+import ./helpers { cap_of, daily, office, pause, region_of, request_of, utc, with_five_texts }
+import ./plan { Message }
+import ./region { Hours, Region, Weekday }
+import ./schedule { Customer, PlaceName, PlaceNames, Request }
 
 const now = utc("2027-01-11 09:07")
-
-fn with_five_texts(
-  id: Str,
-  region: Str,
-  zones: List<Text> = ["UTC"],
-  expires: Str = "2028-06-01",
-) -> Customer {
-  texts =
-    List.filled_by(5, n => Message { id: "{n}", channel: :text, expires: utc("{expires} 00:00") })
-  customer_of(id, texts, zones, region)
-}
-
-fn outcomes(planned: CustomerPlan) -> List<Outcome> {
-  planned.decisions.map(decision => decision.outcome)
-}
-
-fn on_days_from(first: Str, count: Size) -> List<Outcome> {
-  List.filled_by(count, n => :scheduled(utc(first) + n * 24h))
-}
 
 // `time_each` is what each thing that the request lists may cost, and is usually about 1us. A test
 // counts steps in place of processor time, so the answer is the same on every machine.
@@ -41,19 +20,6 @@ fn expect_planned_in_proportion(request: Request, time_each: Duration) {
   limits = tasks.Limits { cpu: :total(size * time_each) }
   expect tasks.isolated(limits: limits, () => schedule.schedule(request)).size
     == request.customers.size
-}
-
-test "customers with regions of their own get their own holidays" {
-  plans = schedule.schedule(
-    request_of(
-      [with_five_texts("ann", "ann's"), with_five_texts("bob", "bob's")],
-      [region_of("ann's"), region_of("bob's", [holiday("rest", "2027-01-12")])],
-      send_every: 15m,
-    )
-  )
-  expect outcomes(plans[0]) == on_days_from("2027-01-11 09:15", 5)
-  expect outcomes(plans[1])
-    == on_days_from("2027-01-11 09:15", 1) + on_days_from("2027-01-13 09:00", 4)
 }
 
 test "the work goes by a request's size, however many regions it has" (seed: Int) {
@@ -68,38 +34,6 @@ test "the work goes by a request's size, however many regions it has" (seed: Int
   })
 
   expect_planned_in_proportion(request_of(customers, regions, send_every: 15m), 5us)
-}
-
-fn pause(days: Size) -> List<Holiday> {
-  List.filled_by(days, n => Holiday { name: "pause", date: time.date(now + n * 24h) })
-}
-
-fn after_closure(holidays: List<Holiday>, expires: Str = "2028-06-01") -> List<Outcome> {
-  ann = with_five_texts("ann", "r", expires: expires)
-  outcomes(schedule.schedule(request_of([ann], [region_of("r", holidays)], send_every: 15m))[0])
-}
-
-test "texts wait out a closure, in whatever order its days are listed" (seed: Int) {
-  var rng = random.new(seed), holidays = pause(365)
-  rng.shuffle(edit holidays)
-  expect after_closure(holidays) == on_days_from("2028-01-11 09:00", 5)
-}
-
-test "a text takes the one day of a closure that leaves out its channel" {
-  var holidays = pause(365)
-  for edit day in holidays {
-    if "{day.date}" == "2027-06-01" { day.channels = [:email] }
-  }
-
-  expect after_closure(holidays)
-    == on_days_from("2027-06-01 09:00", 1) + on_days_from("2028-01-11 09:00", 4)
-}
-
-test "texts that expire in a closure name its first day, wherever that's listed" {
-  (name, holidays) =
-    each(("pause", pause(365)), ("flood", pause(365)[1..] + [holiday("flood", "2027-01-11")]))
-  refusal = Outcome.refused(:holiday(ClosedDay { region: "r", name, date: time.date(now) }))
-  expect after_closure(holidays, expires: "2027-04-11") == List.filled(5, refusal)
 }
 
 // Some have changed their clocks in other ways, or will, and some never change them.
@@ -140,51 +74,6 @@ test "the work goes by a request's size, however its regions share out a closure
   places = regions.map(region => PlaceName { region: region.name, zone })
   customers = List.filled_by(200, n => random_customer(edit rng, "{n}", places))
   expect_planned_in_proportion(request_of(customers, regions, send_every: 15m), 20us)
-}
-
-const office = Region { name: "r", hours: [daily("09:00", "17:00")] }
-
-fn never_expiring(
-  zones: List<Text>,
-  not_before: Str = "2027-01-11",
-  send_every: Duration = 15m,
-) -> List<Outcome> {
-  var ann = with_five_texts("ann", "r", zones, expires: "9999-12-31")
-  for edit message in ann.messages { message.not_before = utc("{not_before} 00:00") }
-  outcomes(schedule.schedule(request_of([ann], [office], send_every: send_every))[0])
-}
-
-test "texts that never expire wait for shared hours, if any ever come" {
-  expect never_expiring(["America/New_York", "Asia/Kolkata"])
-    == List.filled(5, Outcome.refused(:no_shared_hours))
-  pair: List<Text> = ["America/Los_Angeles", "Europe/London"]
-  expect never_expiring(pair) == on_days_from("2027-03-14 16:00", 5)
-  expect never_expiring(pair, not_before: "9000-01-01") == on_days_from("9000-03-09 16:00", 5)
-}
-
-test "texts that never expire wait for a run, if one ever comes" {
-  expect never_expiring(["America/New_York"], send_every: 24h)
-    == List.filled(5, Outcome.refused(:no_run))
-  expect never_expiring(["America/Los_Angeles"], "2027-04-01", 24h)
-    == on_days_from("2027-11-08 00:00", 5)
-}
-
-test "a customer who might be anywhere is reached only if all hours are allowed" {
-  ann = Customer {
-    id: "ann",
-    places: tzdata.names()
-      .filter(zone => zone.contains("/"))
-      .map(zone => PlaceName { region: "r", zone }),
-    messages: Channel.all.map(channel => Message {
-      id: channel.name,
-      channel,
-      expires: utc("9999-12-31 00:00"),
-    }),
-  }
-
-  all_day = Region { name: "r", hours: [daily("00:00", "24:00")] }
-  plans = schedule.schedule(Request { now, regions: [all_day], customers: [ann] })
-  expect outcomes(plans[0]) == List.filled(3, Outcome.scheduled(now))
 }
 
 // Customers have regions of their own here, so no two of them share a calendar. The dearest have
