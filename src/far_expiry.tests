@@ -1,7 +1,9 @@
 // Examples of messages that expire thousands of years away, from a whole request to its plan.
 import tzdata
 import ./channel { Channel }
-import ./helpers { daily, jan, office, on_days_from, outcomes, request_of, utc, with_five_texts }
+import ./helpers {
+  customer_of, daily, jan, office, on_days_from, outcomes, request_of, utc, with_five_texts,
+}
 import ./plan { Message, Outcome }
 import ./region { Region }
 import ./schedule { Customer, PlaceName, Request }
@@ -31,6 +33,17 @@ test "texts that never expire wait for a run, if one ever comes" {
     == List.filled(5, Outcome.refused(:no_run))
   expect never_expiring(["America/Los_Angeles"], "2027-04-01", 24h)
     == on_days_from("2027-11-08 00:00", 5)
+}
+
+test "one customer's wait in a far year hides no hours from another in the same places" {
+  pair: List<Text> = ["America/Los_Angeles", "Europe/London"]
+  text = Message { id: "text", channel: :text, expires: utc("9999-12-31 00:00") }
+  ann = customer_of("ann", [Message { ..text, not_before: utc("9000-01-01 00:00") }], pair)
+  bob = customer_of("bob", [text], pair)
+  for customer_plan in schedule.schedule(request_of(each([ann, bob], [bob, ann]), [office], [])) {
+    at = if customer_plan.customer == "ann" { "9000-03-09 16:00" } else { "2027-03-14 16:00" }
+    expect outcomes(customer_plan) == [:scheduled(utc(at))]
+  }
 }
 
 test "a customer who might be anywhere is reached only if all hours are allowed" {
