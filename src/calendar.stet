@@ -7,6 +7,7 @@ import ./channel { Channel }
 import ./place { Place }
 import ./runs { idle_until, is_run }
 import ./years { Years, is_regular, sample, start_of }
+import ./zones { steady_until }
 
 part proofs/calendar
 
@@ -109,7 +110,7 @@ fn clocks_at(places: [Place], goal: Goal, at: Moment) -> Clocks {
 }
 
 // Returns the next clock change in any of the places, or `until` if that's sooner.
-fn steady_until(places: [Place], at: Moment, until: Moment) -> Moment {
+fn all_steady_until(places: [Place], at: Moment, until: Moment) -> Moment {
   require at < until
   claim at < result <= until
   claim every t: Moment {
@@ -119,7 +120,7 @@ fn steady_until(places: [Place], at: Moment, until: Moment) -> Moment {
   }
 
   var end = until
-  for place in places { end = min(end, place.zone.next_change(at) else end) }
+  for place in places { end = steady_until(place.zone, at, end) }
   end
 }
 
@@ -160,7 +161,7 @@ fn Calendar.search(edit self, goal: Goal, from: Moment, until: Moment) -> Moment
       continue
     }
 
-    change = steady_until(@timetable.places, at, until)
+    change = all_steady_until(@timetable.places, at, until)
 
     // Most calendars never meet a quiet week, and needn't read all their clocks to know it.
     if @never_shared.is_empty() or not @never_shared.has(clocks_at(@timetable.places, goal, at)) {

@@ -4,6 +4,7 @@ import zone { Zone }
 import ./channel { Channel }
 import ./closures { IndexedRegion }
 import ./region { Region, WallTime }
+import ./zones { steady_until }
 
 // A batch may have a place for each customer, so places share their regions and zones.
 pub data Place { indexed: Frozen<IndexedRegion>, zone: Frozen<Zone> }
@@ -27,12 +28,6 @@ pub spec fn Place.is_in_hours(self, channel: Channel, at: Moment) -> Bool {
   @region().is_in_hours(channel, @wall_time(at))
 }
 
-// Returns `at + wait`, or the next clock change if that's sooner, since what the wall clock shows
-// at `at` says nothing about the time after a change.
-fn Place.advance(self, at: Moment, wait: Duration) -> Moment {
-  if @zone.next_change(at) is some(change) { min(at + wait, change) } else { at + wait }
-}
-
 // Returns none if `at` is in the allowed hours. Otherwise it returns the next time worth trying.
 pub fn Place.quiet_until(self, channel: Channel, at: Moment) -> Moment? {
   claim (result is none) == @is_in_hours(channel, at)
@@ -43,7 +38,7 @@ pub fn Place.quiet_until(self, channel: Channel, at: Moment) -> Moment? {
   }
 
   wait = @region().quiet_left_today(channel, @wall_time(at))
-  if wait == 0s { none } else { @advance(at, wait) }
+  if wait == 0s { none } else { steady_until(@zone, at, at + wait) }
 }
 
 pub spec fn Place.is_holiday(self, channel: Channel, at: Moment) -> Bool {
@@ -64,7 +59,7 @@ pub fn Place.holiday_until(self, channel: Channel, at: Moment) -> Moment? {
 
   wall = @wall_time(at)
   last_day = try @indexed.closed_through(channel, wall.day)
-  @advance(at, (last_day + 1 - wall.day) * 24h - wall.since_midnight)
+  steady_until(@zone, at, at + ((last_day + 1 - wall.day) * 24h - wall.since_midnight))
 }
 
 // Whether both UTC and the place's clocks show a year from 0 to 9999, as a time.Date has to.

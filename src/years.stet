@@ -6,6 +6,7 @@
 import time
 import tzdata
 import zone { Zone }
+import ./zones { steady_until }
 
 pub type Year = Int where 0 <= it <= 9999
 
@@ -64,21 +65,10 @@ fn matches_twin(zone: Zone, year: Year) -> Bool {
 
     twin = at + shift
     if zone.offset_at(at).seconds != zone.offset_at(twin).seconds { return false }
-    at += min(steady_for(zone, at, end - at), steady_for(zone, twin, end - at))
+    at = min(steady_until(zone, at, end), steady_until(zone, twin, end + shift) - shift)
   }
 
   true
-}
-
-// Returns how long it is until the clocks next change, or `limit` if that's shorter.
-fn steady_for(zone: Zone, at: Moment, limit: Duration) -> Duration {
-  require limit > 0s
-  claim 0s < result <= limit
-  claim every t: Moment {
-    if 0s <= t - at < result { zone.offset_at(t).seconds == zone.offset_at(at).seconds }
-  }
-
-  if zone.next_change(at) is some(change) { min(change - at, limit) } else { limit }
 }
 
 // Returns the years that follow the last one in which the zone differs from the sample.
