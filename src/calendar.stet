@@ -41,13 +41,13 @@ data Clocks { goal: Goal, offsets: List<Int> }
 // what it has searched.
 pub type Calendar {
   pub readonly timetable: Timetable,
-  longest_quiet: Map<Goal, Span> = Map(),   // The longest wait for each goal so far.
-  longest_closed: Map<Goal, Span> = Map(),  // The same, for waits through holidays.
-  never_shared: Set<Clocks> = Set(),        // With these, the goal wasn't met for a whole week.
-  in_sample: Map<Goal, Bool> = Map(),       // Whether the sample years meet the goal.
+  waits_for_hours: Map<Goal, Span> = Map(),  // The longest wait for each goal so far.
+  waits_to_open: Map<Goal, Span> = Map(),    // The same, for waits through holidays.
+  never_shared: Set<Clocks> = Set(),         // With these, the goal wasn't met for a whole week.
+  in_sample: Map<Goal, Bool> = Map(),        // Whether the sample years meet the goal.
 }
-  claim every goal, span in @longest_quiet { is_quiet(@timetable.places, goal, span) }
-  claim every goal, span in @longest_closed { is_closed(@timetable.places, goal, span) }
+  claim every goal, span in @waits_for_hours { is_quiet(@timetable.places, goal, span) }
+  claim every goal, span in @waits_to_open { never_opens(@timetable.places, goal, span) }
   claim every goal, is_met in @in_sample {
     is_met or is_quiet(@timetable.places, goal, span_of(sample))
   }
@@ -71,7 +71,7 @@ spec fn is_quiet(places: [Place], goal: Goal, span: Span) -> Bool {
   }
 }
 
-spec fn is_closed(places: [Place], goal: Goal, span: Span) -> Bool {
+spec fn never_opens(places: [Place], goal: Goal, span: Span) -> Bool {
   every t: Moment {
     if span.from <= t < span.until {
       not (is_open(places, goal.channel, t) and is_run(goal.send_every, t))
@@ -153,7 +153,7 @@ fn Calendar.search(edit self, goal: Goal, from: Moment, until: Moment) -> Moment
 
   if not @has_hours(goal.channel) { return none }
 
-  known = @longest_quiet.get(goal)
+  known = @waits_for_hours.get(goal)
   var at = from
   while at < until {
     if known is some(span) and span.from <= at < span.until {
@@ -231,7 +231,7 @@ pub fn Calendar.first_in_hours(
 
   goal = Goal { channel, send_every }
   found = @search(goal, from, until)
-  remember(edit @longest_quiet, goal, Span { from, until: found else until })
+  remember(edit @waits_for_hours, goal, Span { from, until: found else until })
   found
 }
 
@@ -260,7 +260,7 @@ pub fn Calendar.skip_regular(edit self, years: Years) {
   for goal, is_met in @in_sample {
     if is_met { continue }
     proof quiet_sample_repeats(@timetable.places, goal, years)
-    remember(edit @longest_quiet, goal, span_of(years))
+    remember(edit @waits_for_hours, goal, span_of(years))
   }
 }
 
@@ -319,20 +319,20 @@ pub fn Calendar.first_open(
 
     at = try @first_in_hours(channel, at, until, send_every)
     end = holiday_until(@timetable.places, channel, at) else return at
-    at = @extend_closure(Goal { channel, send_every }, Span { from, until: end })
+    at = @extend_wait(Goal { channel, send_every }, Span { from, until: end })
   }
 }
 
 // Remembers a wait that has met a holiday, and returns how far it's known to go on. The places may
 // take turns to be closed, which no one region's holidays show.
-fn Calendar.extend_closure(edit self, goal: Goal, waited: Span) -> Moment {
-  proved require is_closed(@timetable.places, goal, waited)
+fn Calendar.extend_wait(edit self, goal: Goal, waited: Span) -> Moment {
+  proved require never_opens(@timetable.places, goal, waited)
   claim identical(@timetable, old @timetable)
   claim waited.until <= result
-    and is_closed(@timetable.places, goal, Span { ..waited, until: result })
+    and never_opens(@timetable.places, goal, Span { ..waited, until: result })
 
-  known = longest(waited, @longest_closed.get(goal) else waited)
-  @longest_closed[goal] = known
+  known = longest(waited, @waits_to_open.get(goal) else waited)
+  @waits_to_open[goal] = known
   if known.from <= waited.until <= known.until { known.until } else { waited.until }
 }
 

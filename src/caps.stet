@@ -97,8 +97,9 @@ pub spec fn Tally.has_room(self, channel: Channel, at: Moment) -> Bool {
 
 // Returns none if a contact fits at `at`. Otherwise it returns the next time worth trying.
 //
-// A contact doesn't fit if one window can hold both it and a run of `limit` contacts in a row. The
-// latest such run blocks for longest, so the runs are tried from the last that's near enough.
+// A streak is `limit` contacts in a row. A contact doesn't fit if one window can hold both it and a
+// streak. The latest such streak blocks for longest, so they're tried from the last that's near
+// enough.
 fn Tally.full_until(self, at: Moment) -> Moment? {
   require @cap.limit > 0
   claim (result is none) == fits(@cap, @times, at)
@@ -111,7 +112,7 @@ fn Tally.full_until(self, at: Moment) -> Moment? {
   period = @cap.per.length
   near = @times.partition_point(other => other - at < period)
   for last in reverse @cap.limit - 1..near {
-    // Every later run is too spread out to fit in one window.
+    // Every later streak is too spread out to fit in one window.
     invariant every later in last..near { @times[later] - @times[later + 1 - @cap.limit] >= period }
 
     first = last + 1 - @cap.limit
@@ -120,14 +121,14 @@ fn Tally.full_until(self, at: Moment) -> Moment? {
       prove every t: Moment {
         if at <= t < @times[first] + period { not fits(@cap, @times, t) }
       } by {
-        run_blocks(@cap, @times, first, t)
+        streak_blocks(@cap, @times, first, t)
       }
 
-      proof run_blocks(@cap, @times, first, at)
+      proof streak_blocks(@cap, @times, first, at)
       return @times[first] + period
     }
   }
 
-  proof fits_without_run(@cap, @times, at)
+  proof fits_without_streak(@cap, @times, at)
   none
 }

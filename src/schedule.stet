@@ -158,7 +158,7 @@ fn plan_for(edit calendar: Calendar, request: Request, customer: Customer) -> Li
   claim identical(calendar.timetable, old calendar.timetable)
   claim is_right_for(result, calendar.timetable, request, customer)
   claim is_permutation(result.map(decision => decision.message), customer.messages)
-  claim if calendar.timetable.send_every is not some(period) or is_even(period) {
+  claim if calendar.timetable.send_every is not some(period) or is_valid_send_every(period) {
     suits_sender(result, calendar.timetable.send_every)
   }
 

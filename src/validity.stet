@@ -4,11 +4,11 @@ part of schedule
 pub spec fn is_valid(request: Request) -> Bool {
   has_no_repeats(request)
     and every customer in request.customers { are_known(request.regions, customer.places) }
-    and (request.send_every is not some(period) or is_even(period))
+    and (request.send_every is not some(period) or is_valid_send_every(period))
 }
 
 // A whole number of minutes, which goes into a day a whole number of times.
-pub spec fn is_even(period: Period) -> Bool {
+pub spec fn is_valid_send_every(period: Period) -> Bool {
   micros = period.length.micros()
   micros % (60 * 1_000_000) == 0 and (24 * 60 * 60 * 1_000_000) % micros == 0
 }
@@ -45,7 +45,7 @@ pub spec fn has_mistake(request: Request, mistake: InvalidRequest) -> Bool {
     :unknown_region(_) | :unknown_zone(_) => any customer in request.customers {
       has_unknown(request.regions, customer.places, mistake)
     }
-    :uneven_send_every(period) => request.send_every == period and not is_even(period)
+    :uneven_send_every(period) => request.send_every == period and not is_valid_send_every(period)
   }
 }
 

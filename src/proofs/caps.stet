@@ -1,4 +1,4 @@
-// Why looking at runs of neighbors in a sorted list is the same as counting every window.
+// Why looking at streaks of neighbors in a sorted list is the same as counting every window.
 part of caps
 
 spec fn is_ascending(times: [Moment]) -> Bool {
@@ -18,7 +18,7 @@ spec fn fits(cap: Cap, times: [Moment], at: Moment) -> Bool {
 }
 
 // Whether one window can hold both `at` and the `limit` times that begin at index `first`.
-spec fn is_blocking_run(cap: Cap, times: [Moment], first: Int, at: Moment) -> Bool {
+spec fn is_blocking_streak(cap: Cap, times: [Moment], first: Int, at: Moment) -> Bool {
   0 <= first < first + cap.limit <= times.size
     and max(times[first + cap.limit - 1], at) - min(times[first], at) < cap.per.length
 }
@@ -46,19 +46,19 @@ proof fn count_at_most(cap: Cap, times: [Moment], start: Moment, low: Int, high:
   }
 }
 
-proof fn run_blocks(cap: Cap, times: [Moment], first: Int, at: Moment) {
+proof fn streak_blocks(cap: Cap, times: [Moment], first: Int, at: Moment) {
   require is_ascending(times)
-  claim if is_blocking_run(cap, times, first, at) { not fits(cap, times, at) }
+  claim if is_blocking_streak(cap, times, first, at) { not fits(cap, times, at) }
 
-  if is_blocking_run(cap, times, first, at) {
+  if is_blocking_streak(cap, times, first, at) {
     count_at_least(cap, times, min(times[first], at), first, first + cap.limit)
   }
 }
 
-// A full window begins with a run.
+// A full window begins with a streak.
 proof fn window_has_room(cap: Cap, times: [Moment], at: Moment, start: Moment) {
   require is_ascending(times), cap.limit > 0
-  require every first in 0..times.size { not is_blocking_run(cap, times, first, at) }
+  require every first in 0..times.size { not is_blocking_streak(cap, times, first, at) }
   claim if cap.window_holds(start, at) { count_in(cap, times, start) < cap.limit }
 
   if cap.window_holds(start, at) {
@@ -67,9 +67,9 @@ proof fn window_has_room(cap: Cap, times: [Moment], at: Moment, start: Moment) {
   }
 }
 
-proof fn fits_without_run(cap: Cap, times: [Moment], at: Moment) {
+proof fn fits_without_streak(cap: Cap, times: [Moment], at: Moment) {
   require is_ascending(times), cap.limit > 0
-  require every first in 0..times.size { not is_blocking_run(cap, times, first, at) }
+  require every first in 0..times.size { not is_blocking_streak(cap, times, first, at) }
   claim fits(cap, times, at)
 
   prove every start: Moment {

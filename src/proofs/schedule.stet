@@ -14,7 +14,7 @@ proof fn final_plan_suits_sender(
   require room.is_right_final_plan(
     decisions, first, timetable, request.caps, customer.past, request.now,
   )
-  claim if timetable.send_every is not some(period) or is_even(period) {
+  claim if timetable.send_every is not some(period) or is_valid_send_every(period) {
     suits_sender(decisions, timetable.send_every)
   }
 
