@@ -1,7 +1,6 @@
 // Finds the times that are allowed in every place where a customer might be.
 //
-// Each search covers `from` up to, but not including, `until`. One that's given a `send_every`
-// finds only times at which the sender runs.
+// Each search covers `from` up to, but not including, `until`.
 import ./caps { Period }
 import ./channel { Channel }
 import ./place { Place }
@@ -32,7 +31,11 @@ fn span_of(years: Years) -> Span {
 }
 
 // What a search looks for: a run in the hours that the places share for a channel.
-data Goal { channel: Channel, send_every: Period? = none }
+data Goal { channel: Channel, send_every: Period? }
+
+fn any_time(channel: Channel) -> Goal { Goal { channel, send_every: none } }
+
+fn Timetable.at_runs(self, channel: Channel) -> Goal { Goal { channel, send_every: @send_every } }
 
 // A goal, and each place's offset from UTC in seconds.
 data Clocks { goal: Goal, offsets: List<Int> }
@@ -53,7 +56,7 @@ pub type Calendar {
   }
   claim every clocks in @never_shared { never_shares(@timetable.places, clocks) }
 
-pub fn Calendar.new(take places: Places, send_every: Period? = none) -> Calendar {
+pub fn Calendar.new(take places: Places, send_every: Period?) -> Calendar {
   Calendar { timetable: Timetable { places, send_every } }
 }
 
@@ -71,11 +74,13 @@ spec fn is_quiet(places: [Place], goal: Goal, span: Span) -> Bool {
   }
 }
 
+spec fn opens_for(places: [Place], goal: Goal, at: Moment) -> Bool {
+  is_open(places, goal.channel, at) and is_run(goal.send_every, at)
+}
+
 spec fn never_opens(places: [Place], goal: Goal, span: Span) -> Bool {
   every t: Moment {
-    if span.from <= t < span.until {
-      not (is_open(places, goal.channel, t) and is_run(goal.send_every, t))
-    }
+    if span.from <= t < span.until { not opens_for(places, goal, t) }
   }
 }
 
@@ -206,33 +211,98 @@ fn longest(a: Span, b: Span) -> Span {
   if a.until - a.from >= b.until - b.from { a } else { b }
 }
 
-fn remember(edit waits: Map<Goal, Span>, goal: Goal, waited: Span) {
-  waits[goal] = longest(waited, waits.get(goal) else waited)
+// Keeps the longest wait that's known for the goal, and returns it.
+fn remember(edit waits: Map<Goal, Span>, goal: Goal, waited: Span) -> Span {
+  known = longest(waited, waits.get(goal) else waited)
+  waits[goal] = known
+  known
 }
 
-// Returns the first time that's in the allowed hours of every place.
+// Returns the first time that's in the allowed hours of every place, even on a holiday or between
+// runs.
 pub fn Calendar.first_in_hours(
   edit self,
   channel: Channel,
   from: Moment,
   until: Moment,
-  send_every: Period? = none,
 ) -> Moment? {
   claim identical(@timetable, old @timetable)
   claim if result is some(at) {
-    from <= at < until and is_in_hours(@timetable.places, channel, at) and is_run(send_every, at)
+    from <= at < until and is_in_hours(@timetable.places, channel, at)
   }
 
   claim every t: Moment {
-    if from <= t < (result else until) {
-      not (is_in_hours(@timetable.places, channel, t) and is_run(send_every, t))
-    }
+    if from <= t < (result else until) { not is_in_hours(@timetable.places, channel, t) }
   }
 
-  goal = Goal { channel, send_every }
+  @wait_for_hours(any_time(channel), from, until)
+}
+
+// Returns the first time that's in the hours and off the holidays, even between runs.
+pub fn Calendar.first_open(edit self, channel: Channel, from: Moment, until: Moment) -> Moment? {
+  claim identical(@timetable, old @timetable)
+  claim if result is some(at) {
+    from <= at < until and is_open(@timetable.places, channel, at)
+  }
+
+  claim every t: Moment {
+    if from <= t < (result else until) { not is_open(@timetable.places, channel, t) }
+  }
+
+  @wait_to_open(any_time(channel), from, until)
+}
+
+// Returns the first time that the whole timetable allows: an open one at which the sender runs.
+pub fn Calendar.first_allowed(edit self, channel: Channel, from: Moment, until: Moment) -> Moment? {
+  claim identical(@timetable, old @timetable)
+  claim if result is some(at) { from <= at < until and @timetable.allows(channel, at) }
+  claim every t: Moment {
+    if from <= t < (result else until) { not @timetable.allows(channel, t) }
+  }
+
+  @wait_to_open(@timetable.at_runs(channel), from, until)
+}
+
+// Returns the first time that meets the goal.
+fn Calendar.wait_for_hours(edit self, goal: Goal, from: Moment, until: Moment) -> Moment? {
+  claim identical(@timetable, old @timetable)
+  claim if result is some(at) { from <= at < until and meets(@timetable.places, goal, at) }
+  claim is_quiet(@timetable.places, goal, Span { from, until: result else until })
+
   found = @search(goal, from, until)
-  remember(edit @waits_for_hours, goal, Span { from, until: found else until })
+  _ = remember(edit @waits_for_hours, goal, Span { from, until: found else until })
   found
+}
+
+// Returns the first time that meets the goal and is on no holiday.
+fn Calendar.wait_to_open(edit self, goal: Goal, from: Moment, until: Moment) -> Moment? {
+  claim identical(@timetable, old @timetable)
+  claim if result is some(at) {
+    from <= at < until and opens_for(@timetable.places, goal, at)
+  }
+
+  claim never_opens(@timetable.places, goal, Span { from, until: result else until })
+
+  var at = from
+  loop {
+    decreases max((until - at).micros(), 0)
+
+    at = try @wait_for_hours(goal, at, until)
+    end = holiday_until(@timetable.places, goal.channel, at) else return at
+    at = @extend_wait(goal, Span { from, until: end })
+  }
+}
+
+// Remembers a wait that has met a holiday, and returns how far it's known to go on. The places may
+// take turns to be closed, which no one region's holidays show.
+fn Calendar.extend_wait(edit self, goal: Goal, waited: Span) -> Moment {
+  proved require never_opens(@timetable.places, goal, waited)
+  claim identical(@timetable, old @timetable)
+  claim waited.until <= result
+    and never_opens(@timetable.places, goal, Span { ..waited, until: result })
+
+  known = remember(edit @waits_to_open, goal, waited)
+  if known.from <= waited.until <= known.until { known.until } else { waited.until }
 }
 
 // Searches the sample years, once for each channel. Returns true if it has just found that they
@@ -240,14 +310,14 @@ pub fn Calendar.first_in_hours(
 pub fn Calendar.search_sample(edit self, channel: Channel) -> Bool {
   claim identical(@timetable, old @timetable)
 
-  at_runs = Goal { channel, send_every: @timetable.send_every }
+  at_runs = @timetable.at_runs(channel)
   if @in_sample.has(at_runs) or not @has_hours(channel) { return false }
 
   // A refusal also asks whether the places share any hours, at a run or not.
   span = span_of(sample)
-  shared_from = @search(Goal { channel }, span.from, span.until)
+  shared_from = @search(any_time(channel), span.from, span.until)
   is_met = shared_from is some(at) and @search(at_runs, at, span.until) is not none
-  @in_sample[Goal { channel }] = shared_from is not none
+  @in_sample[any_time(channel)] = shared_from is not none
   @in_sample[at_runs] = is_met
   not is_met
 }
@@ -260,7 +330,7 @@ pub fn Calendar.skip_regular(edit self, years: Years) {
   for goal, is_met in @in_sample {
     if is_met { continue }
     proof quiet_sample_repeats(@timetable.places, goal, years)
-    remember(edit @waits_for_hours, goal, span_of(years))
+    _ = remember(edit @waits_for_hours, goal, span_of(years))
   }
 }
 
@@ -282,7 +352,7 @@ pub fn Calendar.quiet_place(self, channel: Channel, from: Moment, until: Moment)
   for index, place in @timetable.places {
     // A place that has any hours has some each week, so this walk is short.
     if not place.region().has_hours(channel)
-        or walk_days(@timetable.places[index..index + 1], Goal { channel }, from, until) is none {
+        or walk_days(@timetable.places[index..index + 1], any_time(channel), from, until) is none {
       return place
     }
   }
@@ -293,47 +363,6 @@ pub fn Calendar.quiet_place(self, channel: Channel, from: Moment, until: Moment)
 // A time is open if, in every place, it's in the allowed hours and isn't on a holiday.
 pub spec fn is_open(places: [Place], channel: Channel, at: Moment) -> Bool {
   is_in_hours(places, channel, at) and every place in places { not place.is_holiday(channel, at) }
-}
-
-pub fn Calendar.first_open(
-  edit self,
-  channel: Channel,
-  from: Moment,
-  until: Moment,
-  send_every: Period? = none,
-) -> Moment? {
-  claim identical(@timetable, old @timetable)
-  claim if result is some(at) {
-    from <= at < until and is_open(@timetable.places, channel, at) and is_run(send_every, at)
-  }
-
-  claim every t: Moment {
-    if from <= t < (result else until) {
-      not (is_open(@timetable.places, channel, t) and is_run(send_every, t))
-    }
-  }
-
-  var at = from
-  loop {
-    decreases max((until - at).micros(), 0)
-
-    at = try @first_in_hours(channel, at, until, send_every)
-    end = holiday_until(@timetable.places, channel, at) else return at
-    at = @extend_wait(Goal { channel, send_every }, Span { from, until: end })
-  }
-}
-
-// Remembers a wait that has met a holiday, and returns how far it's known to go on. The places may
-// take turns to be closed, which no one region's holidays show.
-fn Calendar.extend_wait(edit self, goal: Goal, waited: Span) -> Moment {
-  proved require never_opens(@timetable.places, goal, waited)
-  claim identical(@timetable, old @timetable)
-  claim waited.until <= result
-    and never_opens(@timetable.places, goal, Span { ..waited, until: result })
-
-  known = longest(waited, @waits_to_open.get(goal) else waited)
-  @waits_to_open[goal] = known
-  if known.from <= waited.until <= known.until { known.until } else { waited.until }
 }
 
 fn holiday_until(places: [Place], channel: Channel, at: Moment) -> Moment? {

@@ -2,7 +2,7 @@ import ./helpers { daily, holiday, place_in, utc }
 import ./region { Holiday, Hours }
 
 fn first_text(zones: [Str], from: Str, until: Str, after: Str) -> Moment? {
-  var calendar = Calendar.new(zones.map(zone => place_in(zone, [daily(from, until)])))
+  var calendar = Calendar.new(zones.map(zone => place_in(zone, [daily(from, until)])), none)
   calendar.first_in_hours(:text, utc(after), utc(after) + 365 * 24h)
 }
 
@@ -40,10 +40,13 @@ test "hours in a repeated hour come twice" {
 
 test "a holiday in either place closes its own local day" {
   all_day = daily("00:00", "24:00")
-  var calendar = Calendar.new([
-    place_in("America/New_York", [all_day], [holiday("second", "2027-01-12")]),
-    place_in("Asia/Tokyo", [all_day], [holiday("first", "2027-01-12")]),
-  ])
+  var calendar = Calendar.new(
+    [
+      place_in("America/New_York", [all_day], [holiday("second", "2027-01-12")]),
+      place_in("Asia/Tokyo", [all_day], [holiday("first", "2027-01-12")]),
+    ],
+    none,
+  )
   until = utc("2027-02-01 00:00")
   expect calendar.first_open(:text, utc("2027-01-11 14:59"), until) == utc("2027-01-11 14:59")
   expect calendar.first_open(:text, utc("2027-01-11 15:00"), until) == utc("2027-01-13 05:00")
@@ -51,7 +54,8 @@ test "a holiday in either place closes its own local day" {
 
 test "a holiday may close only some channels, and may last 25 hours" {
   no_calls = Holiday { ..holiday("no calls", "2027-11-07"), channels: [:phone] }
-  var calendar = Calendar.new([place_in("America/New_York", [daily("00:00", "24:00")], [no_calls])])
+  var calendar =
+    Calendar.new([place_in("America/New_York", [daily("00:00", "24:00")], [no_calls])], none)
   midnight = utc("2027-11-07 04:00")
   expect calendar.first_open(:email, midnight, midnight + 48h) == midnight
   expect calendar.first_open(:phone, midnight, midnight + 48h) == midnight + 25h
@@ -61,7 +65,7 @@ test "a holiday may close only some channels, and may last 25 hours" {
 test "a remembered wait hides no hours before or after it, or on another channel" {
   hours = [daily("09:00", "14:00"), Hours { ..daily("00:00", "24:00"), channels: [:email] }]
   var calendar =
-    Calendar.new([place_in("America/New_York", hours), place_in("Europe/London", hours)])
+    Calendar.new([place_in("America/New_York", hours), place_in("Europe/London", hours)], none)
   summer = utc("2027-06-01 00:00")
   until = utc("2028-01-01 00:00")
   expect calendar.first_in_hours(:text, summer, summer + 240h) is none
@@ -72,7 +76,7 @@ test "a remembered wait hides no hours before or after it, or on another channel
 
 test "hours that come once a week are found, even after a search that just missed them" {
   weekly = Hours { ..daily("09:00", "09:01"), days: [:wed] }
-  var calendar = Calendar.new([place_in("UTC", [weekly])])
+  var calendar = Calendar.new([place_in("UTC", [weekly])], none)
   opens = utc("2027-01-13 09:00")
   expect calendar.first_in_hours(:text, utc("2027-01-06 09:01"), opens) is none
   expect calendar.first_in_hours(:text, opens + 1m, opens + 365 * 24h) == opens + week
@@ -81,13 +85,13 @@ test "hours that come once a week are found, even after a search that just misse
 test "years of skipped seasons hide no hours" {
   hours = [daily("09:00", "14:00")]
   var calendar =
-    Calendar.new([place_in("America/New_York", hours), place_in("Europe/London", hours)])
+    Calendar.new([place_in("America/New_York", hours), place_in("Europe/London", hours)], none)
   until = utc("9999-12-31 23:59")
   for year in 2027..2060 {
     for month in ["01", "06"] {
       from = utc("{year}-{month}-01 00:00")
       expect calendar.first_in_hours(:text, from, until)
-        == walk_days(calendar.timetable.places, Goal { channel: :text }, from, until)
+        == walk_days(calendar.timetable.places, any_time(:text), from, until)
     }
   }
 }
@@ -95,15 +99,17 @@ test "years of skipped seasons hide no hours" {
 const once_a_day = Period { length: 24h }
 
 test "a run may be in the hours only in winter" {
-  var calendar = Calendar.new([place_in("America/New_York", [daily("09:00", "20:00")])])
-  expect calendar.first_open(:text, utc("2027-04-01 00:00"), utc("9999-12-31 23:59"), once_a_day)
+  var calendar = Calendar.new([place_in("America/New_York", [daily("09:00", "20:00")])], once_a_day)
+  expect calendar.first_allowed(:text, utc("2027-04-01 00:00"), utc("9999-12-31 23:59"))
     == utc("2027-11-08 00:00")
 }
 
 test "a remembered wait for a run hides no hours, and no other period's runs" {
-  var calendar = Calendar.new([place_in("UTC", [daily("09:10", "20:00")])])
+  var calendar = Calendar.new([place_in("UTC", [daily("09:10", "20:00")])], once_a_day)
   (from, until) = (utc("2027-01-11 00:00"), utc("9999-12-31 23:59"))
-  expect calendar.first_open(:text, from, until, once_a_day) is none
+  expect calendar.first_allowed(:text, from, until) is none
   expect calendar.first_open(:text, from, until) == utc("2027-01-11 09:10")
-  expect calendar.first_open(:text, from, until, Period { length: 1h }) == utc("2027-01-11 10:00")
+
+  hourly = Goal { channel: :text, send_every: Period { length: 1h } }
+  expect calendar.wait_to_open(hourly, from, until) == utc("2027-01-11 10:00")
 }

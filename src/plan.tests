@@ -6,7 +6,7 @@ fn text(id: Str, expires: Str) -> Message { Message { id, channel: :text, expire
 
 // Plans for a customer in London, whose hours are 09:00 to 20:00.
 fn outcomes(caps: [Cap], messages: [Message], past: [Contact] = []) -> List<(Text, Outcome)> {
-  var calendar = Calendar.new([place_in("Europe/London", [daily("09:00", "20:00")])])
+  var calendar = Calendar.new([place_in("Europe/London", [daily("09:00", "20:00")])], none)
   plan(edit calendar, caps, past, messages, now)
     .map(decision => (decision.message.id, decision.outcome))
 }

@@ -70,7 +70,7 @@ pub fn blocking_rule(
   in_hours = calendar.first_in_hours(channel, from, until) else return :no_shared_hours
   open = calendar.first_open(channel, in_hours, until)
     else return :holiday(try closed_day(calendar, channel, in_hours))
-  run = calendar.first_open(channel, open, until, calendar.timetable.send_every) else return :no_run
+  run = calendar.first_allowed(channel, open, until) else return :no_run
 
   for index, tally in ledger.tallies {
     invariant leaves_time(

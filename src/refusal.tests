@@ -10,7 +10,7 @@ fn office(zone: Str) -> Place { place_in(zone, [daily("09:00", "17:00")]) }
 // The customer was last called an hour ago.
 fn rule_for(places: [Place], lasts: Duration, caps: [Cap] = []) -> Rule? {
   ledger = Ledger.new(caps, [Contact { channel: :phone, at: now - 1h }])
-  var calendar = Calendar.new(places)
+  var calendar = Calendar.new(places, none)
   blocking_rule(edit calendar, ledger, :text, now, now + lasts)
 }
 

@@ -37,17 +37,17 @@ pub fn first_permitted(
       if from <= t < at { not is_permitted(calendar.timetable, tallies, channel, t) }
     }
 
-    open = try calendar.first_open(channel, at, until, calendar.timetable.send_every)
-    at = open
+    allowed = try calendar.first_allowed(channel, at, until)
+    at = allowed
     for index, tally in tallies {
-      invariant open <= at < until
-      invariant if at == open {
-        every done in tallies[..index] { done.has_room(channel, open) }
+      invariant allowed <= at < until
+      invariant if at == allowed {
+        every done in tallies[..index] { done.has_room(channel, allowed) }
       }
 
       at = try tally.first_room(channel, at, until)
     }
 
-    if at == open { return at }
+    if at == allowed { return at }
   }
 }
