@@ -16,7 +16,7 @@ pub spec fn is_to_blame(
     :expired => until <= from
     :quiet_hours(named) => from < until and any place in places {
       place.region().name == named.region
-        and place.zone.name() == named.zone
+        and place.zone().name() == named.zone
         and not wakes(place, channel, from, until)
     }
     :no_shared_hours => not shares_hours(places, channel, from, until)

@@ -5,7 +5,7 @@ import ./caps { Period }
 import ./channel { Channel }
 import ./place { Place }
 import ./runs { idle_until, is_run }
-import ./years { Years, is_regular, sample, start_of }
+import ./years { Almanac, Years, is_regular, sample, start_of }
 import ./zones { steady_until }
 
 part proofs/calendar
@@ -47,13 +47,10 @@ pub type Calendar {
   waits_for_hours: Map<Goal, Span> = Map(),  // The longest wait for each goal so far.
   waits_to_open: Map<Goal, Span> = Map(),    // The same, for waits through holidays.
   never_shared: Set<Clocks> = Set(),         // With these, the goal wasn't met for a whole week.
-  in_sample: Map<Goal, Bool> = Map(),        // Whether the sample years meet the goal.
+  sampled: Set<Channel> = Set(),             // The sample years have been searched for these.
 }
   claim every goal, span in @waits_for_hours { is_quiet(@timetable.places, goal, span) }
   claim every goal, span in @waits_to_open { never_opens(@timetable.places, goal, span) }
-  claim every goal, is_met in @in_sample {
-    is_met or is_quiet(@timetable.places, goal, span_of(sample))
-  }
   claim every clocks in @never_shared { never_shares(@timetable.places, clocks) }
 
 pub fn Calendar.new(take places: Places, send_every: Period?) -> Calendar {
@@ -86,7 +83,7 @@ spec fn never_opens(places: [Place], goal: Goal, span: Span) -> Bool {
 
 spec fn has_offsets(places: [Place], offsets: [Int], at: Moment) -> Bool {
   offsets.size == places.size
-    and every i, place in places { place.zone.offset_at(at).seconds == offsets[i] }
+    and every i, place in places { place.zone().offset_at(at).seconds == offsets[i] }
 }
 
 spec fn never_shares(places: [Place], clocks: Clocks) -> Bool {
@@ -111,7 +108,7 @@ fn walk_days(places: [Place], goal: Goal, from: Moment, until: Moment) -> Moment
 fn clocks_at(places: [Place], goal: Goal, at: Moment) -> Clocks {
   claim result.goal == goal and has_offsets(places, result.offsets, at)
 
-  Clocks { goal, offsets: places.map(place => place.zone.offset_at(at).seconds) }
+  Clocks { goal, offsets: places.map(place => place.zone().offset_at(at).seconds) }
 }
 
 // Returns the next clock change in any of the places, or `until` if that's sooner.
@@ -120,12 +117,12 @@ fn all_steady_until(places: [Place], at: Moment, until: Moment) -> Moment {
   claim at < result <= until
   claim every t: Moment {
     if at <= t < result {
-      every place in places { place.zone.offset_at(t) == place.zone.offset_at(at) }
+      every place in places { place.zone().offset_at(t) == place.zone().offset_at(at) }
     }
   }
 
   var end = until
-  for place in places { end = steady_until(place.zone, at, end) }
+  for place in places { end = steady_until(place.zone(), at, end) }
   end
 }
 
@@ -139,7 +136,7 @@ fn is_quiet_for_good(places: [Place], goal: Goal, from: Moment) -> Bool {
     }
   }
 
-  fixed = places.filter(place => place.zone.next_change(from) is none)
+  fixed = places.filter(place => place.zone().next_change(from) is none)
   if walk_days(fixed, goal, from, from + week) is not none { return false }
   proof quiet_week_repeats(fixed, clocks_at(fixed, goal, from), from)
   true
@@ -305,33 +302,36 @@ fn Calendar.extend_wait(edit self, goal: Goal, waited: Span) -> Moment {
   if known.from <= waited.until <= known.until { known.until } else { waited.until }
 }
 
-// Searches the sample years, once for each channel. Returns true if it has just found that they
-// have no time, and so that it's worth calling `skip_regular`.
-pub fn Calendar.search_sample(edit self, channel: Channel) -> Bool {
+// A shorter life is as quick to search as it is to rule out.
+const long_life = 20 * 365 * 24h
+
+// Prepares for a message that lives this long. If the sample years have no time for its channel,
+// later searches skip all the years that are like them. This only changes how long a search takes.
+pub fn Calendar.look_ahead(edit self, edit almanac: Almanac, channel: Channel, life: Duration) {
   claim identical(@timetable, old @timetable)
 
   at_runs = @timetable.at_runs(channel)
-  if @in_sample.has(at_runs) or not @has_hours(channel) { return false }
+  if life <= long_life or @sampled.has(channel) or not @has_hours(channel) { return }
+  @sampled.add(channel)
 
-  // A refusal also asks whether the places share any hours, at a run or not.
   span = span_of(sample)
   shared_from = @search(any_time(channel), span.from, span.until)
-  is_met = shared_from is some(at) and @search(at_runs, at, span.until) is not none
-  @in_sample[any_time(channel)] = shared_from is not none
-  @in_sample[at_runs] = is_met
-  not is_met
+  if shared_from is some(at) and @search(at_runs, at, span.until) is not none { return }
+
+  regular = almanac.regular_in(@timetable.places)
+  @skip_years(at_runs, regular)
+
+  // A refusal also asks whether the places share any hours, at a run or not.
+  if shared_from is none { @skip_years(any_time(channel), regular) }
 }
 
-// Has later searches skip these years, for each goal that the sample years don't meet.
-pub fn Calendar.skip_regular(edit self, years: Years) {
-  proved require every place in @timetable.places { is_regular(place.zone, years) }
+fn Calendar.skip_years(edit self, goal: Goal, regular: Years) {
+  proved require is_quiet(@timetable.places, goal, span_of(sample))
+  proved require every place in @timetable.places { is_regular(place.zone(), regular) }
   claim identical(@timetable, old @timetable)
 
-  for goal, is_met in @in_sample {
-    if is_met { continue }
-    proof quiet_sample_repeats(@timetable.places, goal, years)
-    _ = remember(edit @waits_for_hours, goal, span_of(years))
-  }
+  proof quiet_sample_repeats(@timetable.places, goal, regular)
+  _ = remember(edit @waits_for_hours, goal, span_of(regular))
 }
 
 // Whether the place, taken by itself, has some allowed hours in this time.

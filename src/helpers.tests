@@ -1,12 +1,12 @@
 // Short ways to write the tests' inputs, and to read their plans.
 import time
-import tzdata
 import ./caps { Cap, Contact, Period }
 import ./closures { IndexedRegion }
 import ./place { Place }
 import ./plan { Decision, Message, Outcome }
 import ./region { ClockTime, Holiday, Hours, Region }
 import ./schedule { Customer, CustomerPlan, PlaceName, Request }
+import ./zones { NamedZone }
 
 // Reads a time such as "2027-01-06 14:00".
 pub fn utc(text: Str) -> Moment {
@@ -23,7 +23,7 @@ pub fn daily(from: Str, until: Str) -> Hours {
 pub fn place_in(zone_name: Str, hours: List<Hours>, holidays: List<Holiday> = []) -> Place {
   Place {
     indexed: Frozen.of(IndexedRegion.new(Region { name: "region", hours, holidays })),
-    zone: Frozen.of(tzdata.load(zone_name) else panic("the test's zone is unknown")),
+    named: Frozen.of(NamedZone.load(zone_name) else panic("the test's zone is unknown")),
   }
 }
 

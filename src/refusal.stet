@@ -64,7 +64,7 @@ pub fn blocking_rule(
   if from >= until { return :expired }
 
   if calendar.quiet_place(channel, from, until) is some(place) {
-    return :quiet_hours(QuietPlace { region: place.region().name, zone: place.zone.name() })
+    return :quiet_hours(QuietPlace { region: place.region().name, zone: place.zone().name() })
   }
 
   in_hours = calendar.first_in_hours(channel, from, until) else return :no_shared_hours

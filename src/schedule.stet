@@ -1,7 +1,6 @@
 // Plans a whole batch of customers.
 import json { Json }
 import tzdata
-import zone { Zone }
 import ./calendar { Calendar, Places, Timetable }
 import ./caps { Cap, Contact, Period }
 import ./closures { IndexedRegion }
@@ -11,6 +10,7 @@ import ./region { Region }
 import ./room
 import ./runs { divides_day }
 import ./years { Almanac }
+import ./zones { NamedZone }
 
 part validity, proofs/schedule
 
@@ -117,7 +117,10 @@ pub fn schedule(request: Request) -> List<CustomerPlan> uses nothing {
       customer.places,
       () => Calendar.new(atlas.look_up(customer.places), request.send_every),
     )
-    look_ahead(edit calendar, edit almanac, request, customer)
+    for message in customer.messages {
+      calendar.look_ahead(edit almanac, message.channel, message.expires - request.now)
+    }
+
     decisions = plan_for(edit calendar, request, customer)
     plans.push(CustomerPlan { customer: customer.id, decisions })
   }
@@ -132,26 +135,6 @@ fn last_expiry(request: Request) -> Moment {
   }
 
   last
-}
-
-// A shorter life is as quick to search as it is to rule out.
-const long_life = 20 * 365 * 24h
-
-// Lets the calendar rule out the far future at once, if a message might wait there in vain.
-fn look_ahead(
-  edit calendar: Calendar,
-  edit almanac: Almanac,
-  request: Request,
-  customer: Customer,
-) {
-  proved require are_named(calendar.timetable.places, request.regions, customer.places)
-  claim identical(calendar.timetable, old calendar.timetable)
-
-  for message in customer.messages {
-    if message.expires - request.now > long_life and calendar.search_sample(message.channel) {
-      calendar.skip_regular(almanac.regular_in(customer.places.map(place => place.zone)))
-    }
-  }
 }
 
 fn plan_for(edit calendar: Calendar, request: Request, customer: Customer) -> List<Decision> {
@@ -221,7 +204,7 @@ pub spec fn are_named(places: [Place], regions: [Region], names: [PlaceName]) ->
     regions.has(place.region())
       and place.region().name == names[i].region
       and tzdata.load(names[i].zone) is some(loaded)
-      and identical(place.zone.value, loaded)
+      and identical(place.zone(), loaded)
   }
 }
 
@@ -233,13 +216,11 @@ const misleading_zones: [Str; 4] = ["EST", "MST", "GMT", "Factory"]
 type Atlas {
   listed: ProofOnly<List<Region>>,
   regions: Map<Text, Frozen<IndexedRegion>>,
-  zones: Map<Text, Frozen<Zone>> = Map(),
+  zones: Map<Text, Frozen<NamedZone>> = Map(),
 }
   claim every name, known in @regions { known.region.name == name and @listed.has(known.region) }
   claim every region in @listed { @regions.has(region.name) }
-  claim every name, known in @zones {
-    tzdata.load(name) is some(loaded) and identical(known.value, loaded)
-  }
+  claim every name, known in @zones { known.name == name }
 
 fn Atlas.new(listed: [Region]) -> Atlas {
   claim result.listed == listed
@@ -257,20 +238,18 @@ fn Atlas.look_up(edit self, names: PlaceNames) -> Places {
 
   names.map(name => Place {
     indexed: @regions.get(name.region) else fail InvalidRequest.unknown_region(name.region),
-    zone: @zone_named(name.zone) else fail InvalidRequest.unknown_zone(name.zone),
+    named: @zone_named(name.zone) else fail InvalidRequest.unknown_zone(name.zone),
   })
 }
 
-fn Atlas.zone_named(edit self, name: Str) -> Frozen<Zone>? {
+fn Atlas.zone_named(edit self, name: Str) -> Frozen<NamedZone>? {
   claim @listed == old @listed
   claim (result is not none) == is_known_zone(name)
-  claim if result is some(found) {
-    tzdata.load(name) is some(loaded) and identical(found.value, loaded)
-  }
+  claim if result is some(found) { found.name == name }
 
   if misleading_zones.has(name) { return none }
   if @zones.get(name) is some(known) { return known }
-  loaded = Frozen.of(try tzdata.load(name))
+  loaded = Frozen.of(try NamedZone.load(name))
   @zones[name] = loaded
   loaded
 }

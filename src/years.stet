@@ -6,6 +6,7 @@
 import time
 import tzdata
 import zone { Zone }
+import ./place { Place }
 import ./zones { steady_until }
 
 pub type Year = Int where 0 <= it <= 9999
@@ -92,17 +93,14 @@ pub fn Almanac.new(from: Moment, until: Moment) -> Almanac {
   Almanac { years: Years { from: max(time.date(from).year - 1, 0), until: time.date(until).year } }
 }
 
-// Returns years in which all of the zones with these names are regular.
-pub fn Almanac.regular_in(edit self, names: [Text]) -> Years {
-  proved require every name in names { tzdata.load(name) is not none }
-  claim every name in names { tzdata.load(name) is some(zone) and is_regular(zone, result) }
+// Returns years in which all of the places' zones are regular.
+pub fn Almanac.regular_in(edit self, places: [Place]) -> Years {
+  claim every place in places { is_regular(place.zone(), result) }
 
   var common = @years
-  for name in names {
-    if not @regular.has(name) {
-      zone = tzdata.load(name) else panic("a place's zone is known")
-      @regular[name] = regular_years(zone, @years)
-    }
+  for place in places {
+    name = place.named.name
+    if not @regular.has(name) { @regular[name] = regular_years(place.zone(), @years) }
 
     known = @regular[name]
     common = Years { from: max(common.from, known.from), until: min(common.until, known.until) }

@@ -33,7 +33,7 @@ proof fn quiet_repeats_weekly(places: [Place], clocks: Clocks, a: Moment, b: Mom
 
 proof fn quiet_sample_repeats(places: [Place], goal: Goal, regular: Years) {
   require is_quiet(places, goal, span_of(sample))
-  require every place in places { is_regular(place.zone, regular) }
+  require every place in places { is_regular(place.zone(), regular) }
   decreases regular.until
   claim is_quiet(places, goal, span_of(regular))
 
@@ -50,6 +50,6 @@ proof fn quiet_sample_repeats(places: [Place], goal: Goal, regular: Years) {
 
 proof fn twin_meets_alike(places: [Place], goal: Goal, year: years.Year, at: Moment) {
   require year < 9999 and start_of(year) <= at < start_of(year + 1)
-  require every place in places { years.is_like_twin(place.zone, year) }
+  require every place in places { years.is_like_twin(place.zone(), year) }
   claim meets(places, goal, at) == meets(places, goal, at + years.to_twin(year))
 }
