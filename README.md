@@ -129,7 +129,7 @@ each save, the tries start again from the first message that's still refused, un
 
 ## What's proved and what's tested
 **Proved** of every call of the library ([send_times.stet](send_times.stet),
-[src/schedule.stet](src/schedule.stet), [src/validity.stet](src/validity.stet)):
+[src/schedule.stet](src/schedule.stet), [src/promises/schedule.stet](src/promises/schedule.stet)):
 - It ends without a panic, given enough memory. How long it takes is only tested.
 - It rejects a request with any of these mistakes, names one that's really there, and accepts all
   other requests:
@@ -141,8 +141,8 @@ each save, the tries start again from the first message that's still refused, un
 - With `send_every`, whatever goes out does so at one of the sender's runs, and each `moved_from` is a
   run too. Without it, no message is refused with `no_run`.
 
-**Proved** of every plan that it returns ([src/promises.stet](src/promises.stet),
-[src/fairness.stet](src/fairness.stet), [src/blame.stet](src/blame.stet)):
+**Proved** of every plan that it returns ([src/promises/plan.stet](src/promises/plan.stet),
+[src/promises/room.stet](src/promises/room.stet), [src/promises/refusal.stet](src/promises/refusal.stet)):
 - Whatever goes out is in allowed hours and off holidays in all of the customer's places, is ready,
   and hasn't expired.
 - Those hours and holidays go by the date, weekday and time that the zone library gives for the

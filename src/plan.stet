@@ -7,7 +7,7 @@ import ./ledger { Ledger }
 import ./refusal { Rule, blocking_rule, is_to_blame }
 import ./search
 
-part promises
+part promises/plan
 
 pub data Message {
   id: Text,

@@ -8,7 +8,7 @@ import ./ledger { Ledger }
 import ./place { Place }
 import ./search
 
-part blame
+part promises/refusal
 
 pub type Rule =
   | expired                  // It had expired by the time it was ready.

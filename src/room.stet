@@ -5,7 +5,7 @@ import ./ledger { Ledger }
 import ./plan { Decision, contacts_after }
 import ./refusal { is_to_blame }
 
-part fairness, proofs/room
+part promises/room, proofs/room
 
 // Returns the final plan. It's in the same order as the first, so a message's index is its turn.
 pub fn make_room(

@@ -12,7 +12,7 @@ import ./runs { divides_day }
 import ./years { Almanac }
 import ./zones { NamedZone }
 
-part validity, proofs/schedule
+part promises/schedule, proofs/schedule
 
 // `region` is the name of one of the request's regions, and `zone` is an IANA name.
 pub data PlaceName { region: Text, zone: Text }
