@@ -1,11 +1,12 @@
 // Makes the first plan for one customer's messages, in which none waits for another.
 import json { Json }
-import ./calendar { Calendar, Timetable }
+import ./calendar { Calendar }
 import ./caps { Cap, Contact }
 import ./channel { Channel }
 import ./ledger { Ledger }
 import ./refusal { Rule, blocking_rule, is_to_blame }
 import ./search
+import ./timetable { Timetable }
 
 part promises/plan
 

@@ -1,12 +1,13 @@
 // Says which rule left a message no time to go.
 import json { Json }
 import time
-import ./calendar { Calendar, Timetable, is_in_hours, is_open, wakes }
+import ./calendar { Calendar }
 import ./caps { Cap, Contact }
 import ./channel { Channel }
 import ./ledger { Ledger }
 import ./place { Place }
 import ./search
+import ./timetable { Timetable, is_in_hours, is_open, wakes }
 
 part promises/refusal
 
@@ -63,7 +64,7 @@ pub fn blocking_rule(
 
   if from >= until { return :expired }
 
-  if calendar.quiet_place(channel, from, until) is some(place) {
+  if calendar.timetable.quiet_place(channel, from, until) is some(place) {
     return :quiet_hours(QuietPlace { region: place.region().name, zone: place.zone().name() })
   }
 

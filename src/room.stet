@@ -1,9 +1,10 @@
 // Saves messages that a cap refused in a customer's first plan, by moving others that can wait.
-import ./calendar { Calendar, Timetable }
+import ./calendar { Calendar }
 import ./caps { Cap, Contact }
 import ./ledger { Ledger }
 import ./plan { Decision, contacts_after }
 import ./refusal { is_to_blame }
+import ./timetable { Timetable }
 
 part promises/room, proofs/room
 

@@ -1,7 +1,7 @@
 // Plans a whole batch of customers.
 import json { Json }
 import tzdata
-import ./calendar { Calendar, Places, Timetable }
+import ./calendar { Calendar }
 import ./caps { Cap, Contact, Period }
 import ./closures { IndexedRegion }
 import ./place { Place }
@@ -9,6 +9,7 @@ import ./plan { Decision, Message }
 import ./region { Region }
 import ./room
 import ./runs { divides_day }
+import ./timetable { Places, Timetable }
 import ./years { Almanac }
 import ./zones { NamedZone }
 

@@ -1,7 +1,8 @@
 // Finds the first time that both the calendar and the caps permit.
-import ./calendar { Calendar, Timetable }
+import ./calendar { Calendar }
 import ./caps { Tally }
 import ./channel { Channel }
+import ./timetable { Timetable }
 
 pub spec fn is_permitted(
   timetable: Timetable,

@@ -2,6 +2,17 @@
 // and why the sample years are enough for as long as the zones are regular.
 part of calendar
 
+spec fn has_offsets(places: [Place], offsets: [Int], at: Moment) -> Bool {
+  offsets.size == places.size
+    and every i, place in places { place.zone().offset_at(at).seconds == offsets[i] }
+}
+
+spec fn never_shares(places: [Place], clocks: Clocks) -> Bool {
+  every t: Moment {
+    if has_offsets(places, clocks.offsets, t) { not meets(places, clocks.goal, t) }
+  }
+}
+
 proof fn quiet_week_repeats(places: [Place], clocks: Clocks, start: Moment) {
   require (start + week) - start == week
   require every t: Moment {
