@@ -67,7 +67,7 @@ pub fn plan(
   now: Moment,
 ) -> List<Decision> {
   claim identical(calendar.timetable, old calendar.timetable)
-  claim is_right_plan(result, calendar.timetable, caps, past, messages, now)
+  claim is_right_plan(result, messages, Setting { timetable: calendar.timetable, caps, past, now })
 
   queue = in_turn_order(messages)
   var ledger = Ledger.new(caps, past), decisions = List<Decision>()

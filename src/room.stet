@@ -2,7 +2,7 @@
 import ./calendar { Calendar }
 import ./caps { Cap, Contact }
 import ./ledger { Ledger }
-import ./plan { Decision, contacts_after }
+import ./plan { Decision, Setting, contacts_after }
 import ./refusal { is_to_blame }
 import ./timetable { Timetable }
 
@@ -16,58 +16,58 @@ pub fn make_room(
   take first: List<Decision>,
   now: Moment,
 ) -> List<Decision> {
-  proved require keeps_rules(first, calendar.timetable, caps, past, now)
+  spec setting = Setting { timetable: (old calendar).timetable, caps, past, now }
+
+  proved require keeps_rules(first, setting)
   proved require every decision in first {
     decision.moved_from is none and is_settled(decision, calendar.timetable, now)
   }
 
   claim identical(calendar.timetable, old calendar.timetable)
-  claim is_right_final_plan(result, first, calendar.timetable, caps, past, now)
+  claim is_right_final_plan(result, first, setting)
 
   if first.all(decision => decision.message.can_wait_until is none) { return first }
 
-  history = Ledger.new(caps, past)
-  var decisions = save_one(edit calendar, history, first, now) else return first
+  past_ledger = Ledger.new(caps, past)
+  var decisions = save_one(edit calendar, past_ledger, first, now) else return first
   loop {
     decreases refusals(decisions)
 
     // Each save leaves a plan that could go out as it is.
-    invariant keeps_rules(decisions, calendar.timetable, caps, past, now)
+    invariant keeps_rules(decisions, setting)
     invariant is_no_worse(first, decisions) and refusals(decisions) < refusals(first)
 
-    decisions = save_one(edit calendar, history, decisions, now) else break
+    decisions = save_one(edit calendar, past_ledger, decisions, now) else break
   }
 
-  explain(edit calendar, history, first, decisions, now)
+  explain(edit calendar, past_ledger, first, decisions, now)
 }
 
 // Returns the plan with each moved message's first time, and the rule that now blocks each refusal.
 fn explain(
   edit calendar: Calendar,
-  history: Ledger,
+  past: Ledger,
   first: [Decision],
   decisions: [Decision],
   now: Moment,
 ) -> List<Decision> {
-  proved require keeps_rules(decisions, calendar.timetable, history.caps, history.contacts, now)
+  spec setting = setting_of(old calendar, past, now)
+
+  proved require keeps_rules(decisions, setting)
   proved require is_no_worse(first, decisions)
   proved require every decision in decisions {
-    is_stuck(decision, decisions, calendar.timetable, history.caps, history.contacts, now)
-      and is_settled(decision, calendar.timetable, now)
+    is_stuck(decision, decisions, setting) and is_settled(decision, calendar.timetable, now)
   }
 
   claim identical(calendar.timetable, old calendar.timetable)
   claim sends_the_same(decisions, result)
-  claim keeps_rules(result, calendar.timetable, history.caps, history.contacts, now)
+  claim keeps_rules(result, setting)
   claim refusals(result) <= refusals(decisions)
   claim every turn, decision in result {
-    reports_move(first[turn], decision)
-      and is_rightly_refused(
-        decision, result, calendar.timetable, history.caps, history.contacts, now,
-      )
+    reports_move(first[turn], decision) and is_rightly_refused(decision, result, setting)
   }
 
-  ledger = ledger_after(history, decisions)
+  ledger = ledger_after(past, decisions)
   var explained = List<Decision>()
   for turn, decision in decisions {
     invariant explained.size == turn
@@ -75,9 +75,7 @@ fn explain(
       goes_alike(decisions[i], done) and reports_move(first[i], done)
     }
 
-    invariant every done in explained {
-      is_rightly_refused(done, decisions, calendar.timetable, history.caps, history.contacts, now)
-    }
+    invariant every done in explained { is_rightly_refused(done, decisions, setting) }
 
     // Only the caps depend on the other contacts.
     outcome = if is_capped(decision) {
@@ -89,80 +87,58 @@ fn explain(
     first_time = first[turn].outcome.time()
     moved_from = if outcome.time() == first_time { none } else { first_time }
     explained.push(Decision { message: decision.message, outcome, moved_from })
-    proof settled_refusal_stands(
-      explained[turn],
-      decisions,
-      calendar.timetable,
-      history.caps,
-      history.contacts,
-      now,
-    )
+    proof settled_refusal_stands(explained[turn], decisions, setting)
   }
 
-  proof explaining_changes_nothing(
-    decisions, explained, calendar.timetable, history.caps, history.contacts, now,
-  )
+  proof explaining_changes_nothing(decisions, explained, setting)
   explained
 }
 
 // Returns the plan with one more message in it, which is the first that can be saved.
 fn save_one(
   edit calendar: Calendar,
-  history: Ledger,
+  past: Ledger,
   decisions: [Decision],
   now: Moment,
 ) -> List<Decision>? {
-  proved require keeps_rules(decisions, calendar.timetable, history.caps, history.contacts, now)
+  spec setting = setting_of(old calendar, past, now)
+
+  proved require keeps_rules(decisions, setting)
   claim identical(calendar.timetable, old calendar.timetable)
   claim if result is some(saved) {
-    keeps_rules(saved, calendar.timetable, history.caps, history.contacts, now)
+    keeps_rules(saved, setting)
       and is_no_worse(decisions, saved)
       and refusals(saved) < refusals(decisions)
   }
 
   claim if result is none {
-    every decision in decisions {
-      is_stuck(decision, decisions, calendar.timetable, history.caps, history.contacts, now)
-    }
+    every decision in decisions { is_stuck(decision, decisions, setting) }
   }
 
   if not decisions.any(is_capped) { return none }
 
-  ledger = ledger_after(history, decisions)
+  ledger = ledger_after(past, decisions)
   movable = movable_contacts(decisions)
   for turn, refused in decisions {
-    invariant every tried in decisions[..turn] {
-      is_stuck(tried, decisions, calendar.timetable, history.caps, history.contacts, now)
-    }
+    invariant every tried in decisions[..turn] { is_stuck(tried, decisions, setting) }
 
     if not is_capped(refused) { continue }
 
     // No move can save a message that a ban or the past contacts leave no time by themselves.
-    if plan.choose(edit calendar, history, [], refused.message, now) is none {
-      proof stuck_in_any_plan(
-        refused, decisions, calendar.timetable, history.caps, history.contacts, now,
-      )
+    if plan.choose(edit calendar, past, [], refused.message, now) is none {
+      proof stuck_in_any_plan(refused, decisions, setting)
       continue
     }
 
     if plan.choose(edit calendar, ledger, decisions, refused.message, now) is some(outcome) {
       var saved = copy decisions
       saved[turn].outcome = outcome
-      proof placing_keeps_rules(
-        decisions,
-        turn,
-        saved[turn],
-        calendar.timetable,
-        history.caps,
-        history.contacts,
-        ledger.contacts,
-        now,
-      )
+      proof placing_keeps_rules(decisions, turn, saved[turn], ledger.contacts, setting)
       return saved
     }
 
     for lead in reverse movable {
-      if try_moving(edit calendar, history, decisions, lead.message.id, turn, now) is some(saved) {
+      if try_moving(edit calendar, past, decisions, lead.message.id, turn, now) is some(saved) {
         return saved
       }
     }
@@ -175,17 +151,19 @@ fn save_one(
 // `refused` choose ahead of that contact's. Returns the new plan if it suits them all.
 fn try_moving(
   edit calendar: Calendar,
-  history: Ledger,
+  past: Ledger,
   decisions: [Decision],
   lead: Str,
   refused: Size,
   now: Moment,
 ) -> List<Decision>? {
+  spec setting = setting_of(old calendar, past, now)
+
   proved require refused < decisions.size and is_capped(decisions[refused])
-  proved require keeps_rules(decisions, calendar.timetable, history.caps, history.contacts, now)
+  proved require keeps_rules(decisions, setting)
   claim identical(calendar.timetable, old calendar.timetable)
   claim if result is some(saved) {
-    keeps_rules(saved, calendar.timetable, history.caps, history.contacts, now)
+    keeps_rules(saved, setting)
       and is_no_worse(decisions, saved)
       and refusals(saved) < refusals(decisions)
   }
@@ -196,19 +174,16 @@ fn try_moving(
     if lead_of(decision) == lead { decision.outcome = decisions[refused].outcome }
   }
 
-  proof taking_out_keeps_rules(
-    lead, decisions, trial, calendar.timetable, history.caps, history.contacts, now,
-  )
+  proof taking_out_keeps_rules(lead, decisions, trial, setting)
 
-  spec past = history.contacts
-  var ledger = ledger_after(history, trial)
-  _ = try give_time(edit calendar, edit ledger, edit trial, refused, now, proof_only(past))
+  var ledger = ledger_after(past, trial)
+  _ = try give_time(edit calendar, past, edit ledger, edit trial, refused, now)
   for turn, decision in decisions {
     // The trial breaks no rule, even while some of its messages have yet to choose.
-    invariant keeps_rules(trial, calendar.timetable, history.caps, past, now)
+    invariant keeps_rules(trial, setting)
 
     // The ledger has the trial's contacts, though no longer in turn order.
-    invariant loads_match(ledger.contacts, contacts_after(past, trial))
+    invariant loads_match(ledger.contacts, contacts_after(past.contacts, trial))
     invariant trial.size == decisions.size and trial[refused].outcome is not :refused(_)
     invariant every i, before in decisions {
       if i >= turn and lead_of(before) == lead {
@@ -219,7 +194,7 @@ fn try_moving(
     }
 
     if lead_of(decision) != lead { continue }
-    at = try give_time(edit calendar, edit ledger, edit trial, turn, now, proof_only(past))
+    at = try give_time(edit calendar, past, edit ledger, edit trial, turn, now)
     if at >= try decision.message.can_wait_until { return none }
   }
 
@@ -230,18 +205,21 @@ fn try_moving(
 // Lets a message that has no time choose one, and puts it in the plan.
 fn give_time(
   edit calendar: Calendar,
+  past: Ledger,
   edit ledger: Ledger,
   edit decisions: List<Decision>,
   turn: Size,
   now: Moment,
-  past: ProofOnly<List<Contact>>,
 ) -> Moment? {
+  spec setting = setting_of(old calendar, past, now)
+
   proved require turn < decisions.size and decisions[turn].outcome is :refused(_)
-  proved require keeps_rules(decisions, calendar.timetable, ledger.caps, past, now)
-  proved require loads_match(ledger.contacts, contacts_after(past, decisions))
+  proved require keeps_rules(decisions, setting)
+  proved require ledger.caps == past.caps
+    and loads_match(ledger.contacts, contacts_after(past.contacts, decisions))
   claim identical(calendar.timetable, old calendar.timetable) and ledger.caps == old ledger.caps
-  claim keeps_rules(decisions, calendar.timetable, ledger.caps, past, now)
-  claim loads_match(ledger.contacts, contacts_after(past, decisions))
+  claim keeps_rules(decisions, setting)
+  claim loads_match(ledger.contacts, contacts_after(past.contacts, decisions))
   claim decisions.size == old decisions.size
   claim decisions == (old decisions).with_item_at(turn, decisions[turn])
   claim decisions[turn].message == old decisions[turn].message
@@ -251,10 +229,8 @@ fn give_time(
   outcome = try plan.choose(edit calendar, ledger, decisions, message, now)
   proof {
     placed = Decision { ..decisions[turn], outcome }
-    placing_adds_contact(decisions, turn, placed, past, ledger.contacts)
-    placing_keeps_rules(
-      decisions, turn, placed, calendar.timetable, ledger.caps, past, ledger.contacts, now,
-    )
+    placing_adds_contact(decisions, turn, placed, past.contacts, ledger.contacts)
+    placing_keeps_rules(decisions, turn, placed, ledger.contacts, setting)
   }
 
   if outcome is :scheduled(at) { ledger.add(Contact { channel: message.channel, at }) }
@@ -263,11 +239,11 @@ fn give_time(
 }
 
 // Adds the plan's contacts to the past ones.
-fn ledger_after(history: Ledger, decisions: [Decision]) -> Ledger {
-  claim result.caps == history.caps
-  claim result.contacts == contacts_after(history.contacts, decisions)
+fn ledger_after(past: Ledger, decisions: [Decision]) -> Ledger {
+  claim result.caps == past.caps
+  claim result.contacts == contacts_after(past.contacts, decisions)
 
-  var ledger = history
+  var ledger = past
   for decision in decisions {
     if decision.outcome is :scheduled(at) {
       ledger.add(Contact { channel: decision.message.channel, at })

@@ -5,7 +5,7 @@ import ./calendar { Calendar }
 import ./caps { Cap, Contact, Period }
 import ./closures { IndexedRegion }
 import ./place { Place }
-import ./plan { Decision, Message }
+import ./plan { Decision, Message, Setting }
 import ./region { Region }
 import ./room
 import ./runs { divides_day }
@@ -146,13 +146,12 @@ fn plan_for(edit calendar: Calendar, request: Request, customer: Customer) -> Li
     suits_sender(result, calendar.timetable.send_every)
   }
 
+  spec setting = setting_for(calendar.timetable, request, customer)
   first = plan.plan(edit calendar, request.caps, customer.past, customer.messages, request.now)
-  proof room.first_plan_keeps_rules(
-    first, calendar.timetable, request.caps, customer.past, customer.messages, request.now,
-  )
+  proof room.first_plan_keeps_rules(first, customer.messages, setting)
   spec first_plan = first
   decisions = room.make_room(edit calendar, request.caps, customer.past, first, request.now)
-  proof final_plan_suits_sender(decisions, first_plan, calendar.timetable, request, customer)
+  proof final_plan_suits_sender(decisions, first_plan, customer.messages, setting)
   decisions
 }
 
@@ -174,14 +173,15 @@ pub spec fn is_right_for(
 ) -> Bool {
   opaque
 
+  setting = setting_for(timetable, request, customer)
   any first: List<Decision> {
-    plan.is_right_plan(
-      first, timetable, request.caps, customer.past, customer.messages, request.now,
-    )
-      and room.is_right_final_plan(
-        decisions, first, timetable, request.caps, customer.past, request.now,
-      )
+    plan.is_right_plan(first, customer.messages, setting)
+      and room.is_right_final_plan(decisions, first, setting)
   }
+}
+
+pub spec fn setting_for(timetable: Timetable, request: Request, customer: Customer) -> Setting {
+  Setting { timetable, caps: request.caps, past: customer.past, now: request.now }
 }
 
 // Staff are never told a time at which the sender is idle, and a sender with no period is never

@@ -1,23 +1,29 @@
 // What a first plan promises, and the terms that it uses. This is for proofs, and never runs.
 part of plan
 
-pub spec fn is_right_plan(
-  decisions: [Decision],
-  timetable: Timetable,
-  caps: [Cap],
-  past: [Contact],
-  messages: [Message],
-  now: Moment,
-) -> Bool {
+// What stays the same while one customer's messages are planned.
+pub spec data Setting { timetable: Timetable, caps: List<Cap>, past: List<Contact>, now: Moment }
+
+pub spec fn is_right_plan(decisions: [Decision], messages: [Message], setting: Setting) -> Bool {
   decided = decisions.map(decision => decision.message)
   decides_each_once = is_permutation(decided, messages)
   each_is_right = every i, decision in decisions {
-    is_right(decision, timetable, caps, contacts_after(past, decisions[..i]), decisions[..i], now)
+    is_right(
+      decision,
+      setting.timetable,
+      setting.caps,
+      contacts_after(setting.past, decisions[..i]),
+      decisions[..i],
+      setting.now,
+    )
   }
 
   // These three are about the harm to a customer, whatever way the times were chosen.
-  wakes_nobody = every decision in decisions { is_polite(decision, timetable, now) }
-  pesters_nobody = every cap in caps { is_kept(cap, past, contacts_after(past, decisions)) }
+  wakes_nobody = every decision in decisions { is_polite(decision, setting.timetable, setting.now) }
+  pesters_nobody = every cap in setting.caps {
+    is_kept(cap, setting.past, contacts_after(setting.past, decisions))
+  }
+
   merges_nothing_unasked = every decision in decisions { is_merged_by_choice(decision, decisions) }
 
   moves_nothing = every decision in decisions { decision.moved_from is none }

@@ -5,10 +5,7 @@ part of room
 pub spec fn is_right_final_plan(
   decisions: [Decision],
   first: [Decision],
-  timetable: Timetable,
-  caps: [Cap],
-  past: [Contact],
-  now: Moment,
+  setting: Setting,
 ) -> Bool {
   wrongs_no_message = decisions.size == first.size and every turn, decision in decisions {
     is_fair(first[turn], decision) and reports_move(first[turn], decision)
@@ -20,12 +17,10 @@ pub spec fn is_right_final_plan(
 
   was_asked_for = any decision in first { decision.message.can_wait_until is not none }
   sends_more = refusals(decisions) < refusals(first)
-  refusals_stand = every decision in decisions {
-    is_rightly_refused(decision, decisions, timetable, caps, past, now)
-  }
+  refusals_stand = every decision in decisions { is_rightly_refused(decision, decisions, setting) }
 
   wrongs_no_message
-    and keeps_rules(decisions, timetable, caps, past, now)
+    and keeps_rules(decisions, setting)
     and merges_nothing_unasked
     and (decisions == first or (was_asked_for and sends_more and refusals_stand))
 }
@@ -51,18 +46,17 @@ pub spec fn refusals(decisions: [Decision]) -> Int {
 }
 
 // The rules on hours, holidays, readiness, expiry, digests and caps.
-pub spec fn keeps_rules(
-  decisions: [Decision],
-  timetable: Timetable,
-  caps: [Cap],
-  past: [Contact],
-  now: Moment,
-) -> Bool {
+pub spec fn keeps_rules(decisions: [Decision], setting: Setting) -> Bool {
   opaque
 
-  wakes_nobody = every decision in decisions { plan.is_polite(decision, timetable, now) }
+  wakes_nobody = every decision in decisions {
+    plan.is_polite(decision, setting.timetable, setting.now)
+  }
+
   strands_nothing = every decision in decisions { is_carried(decision, decisions) }
-  pesters_nobody = every cap in caps { plan.is_kept(cap, past, contacts_after(past, decisions)) }
+  pesters_nobody = every cap in setting.caps {
+    plan.is_kept(cap, setting.past, contacts_after(setting.past, decisions))
+  }
 
   wakes_nobody and strands_nothing and pesters_nobody
 }
@@ -79,15 +73,19 @@ pub spec fn is_carried(decision: Decision, decisions: [Decision]) -> Bool {
 pub spec fn is_rightly_refused(
   decision: Decision,
   decisions: [Decision],
-  timetable: Timetable,
-  caps: [Cap],
-  past: [Contact],
-  now: Moment,
+  setting: Setting,
 ) -> Bool {
   opaque
 
   decision.outcome is not :refused(_)
-    or plan.is_right(decision, timetable, caps, contacts_after(past, decisions), decisions, now)
+    or plan.is_right(
+      decision,
+      setting.timetable,
+      setting.caps,
+      contacts_after(setting.past, decisions),
+      decisions,
+      setting.now,
+    )
 }
 
 // If a rule other than a cap refused the message, it's to blame even with no caps and no contacts.

@@ -1,6 +1,11 @@
 // Why a plan keeps the rules as its contacts are taken out and put in.
 part of room
 
+// The calendar and the ledger of past contacts hold all of the setting but `now`.
+spec fn setting_of(calendar: Calendar, past: Ledger, now: Moment) -> Setting {
+  Setting { timetable: calendar.timetable, caps: past.caps, past: past.contacts, now }
+}
+
 // Whether the later plan is fair to each message, and leaves its remaining refusals as they were.
 spec fn is_no_worse(before: [Decision], after: [Decision]) -> Bool {
   after.size == before.size
@@ -67,23 +72,21 @@ proof fn taking_out_keeps_rules(
   lead: Str,
   before: [Decision],
   after: [Decision],
-  timetable: Timetable,
-  caps: [Cap],
-  past: [Contact],
-  now: Moment,
+  setting: Setting,
 ) {
-  require keeps_rules(before, timetable, caps, past, now), is_taken_out(lead, before, after)
-  claim keeps_rules(after, timetable, caps, past, now)
+  require keeps_rules(before, setting), is_taken_out(lead, before, after)
+  claim keeps_rules(after, setting)
 
-  prove every decision in after { plan.is_polite(decision, timetable, now) }
+  prove every decision in after { plan.is_polite(decision, setting.timetable, setting.now) }
 
-  prove every cap in caps {
+  prove every cap in setting.caps {
     every start: Moment {
-      cap.load(contacts_after(past, after), start) <= cap.load(contacts_after(past, before), start)
+      cap.load(contacts_after(setting.past, after), start)
+        <= cap.load(contacts_after(setting.past, before), start)
     }
   } by {
-    load_adds_up(cap, past, before, start)
-    load_adds_up(cap, past, after, start)
+    load_adds_up(cap, setting.past, before, start)
+    load_adds_up(cap, setting.past, after, start)
   }
 }
 
@@ -117,85 +120,71 @@ proof fn placing_keeps_rules(
   before: [Decision],
   turn: Int,
   placed: Decision,
-  timetable: Timetable,
-  caps: [Cap],
-  past: [Contact],
   contacts: [Contact],
-  now: Moment,
+  setting: Setting,
 ) {
   require 0 <= turn < before.size, before[turn].outcome is :refused(_)
-  require keeps_rules(before, timetable, caps, past, now)
-  require loads_match(contacts, contacts_after(past, before))
-  require plan.is_right(placed, timetable, caps, contacts, before, now)
-  claim keeps_rules(before.with_item_at(turn, placed), timetable, caps, past, now)
+  require keeps_rules(before, setting)
+  require loads_match(contacts, contacts_after(setting.past, before))
+  require plan.is_right(placed, setting.timetable, setting.caps, contacts, before, setting.now)
+  claim keeps_rules(before.with_item_at(turn, placed), setting)
 
   after = before.with_item_at(turn, placed)
-  placing_adds_contact(before, turn, placed, past, contacts)
+  placing_adds_contact(before, turn, placed, setting.past, contacts)
 
-  prove every cap in caps { plan.is_kept(cap, past, contacts_after(past, after)) } by {
-    prove plan.is_kept(cap, past, contacts_after(contacts, [placed]))
+  prove every cap in setting.caps {
+    plan.is_kept(cap, setting.past, contacts_after(setting.past, after))
+  } by {
+    prove plan.is_kept(cap, setting.past, contacts_after(contacts, [placed]))
   }
 }
 
 // If a cap refused the message, it has no time in this plan with nothing moved.
-spec fn is_stuck(
-  decision: Decision,
-  decisions: [Decision],
-  timetable: Timetable,
-  caps: [Cap],
-  past: [Contact],
-  now: Moment,
-) -> Bool {
+spec fn is_stuck(decision: Decision, decisions: [Decision], setting: Setting) -> Bool {
   decision.outcome is not :refused(:cap(_)) or every t: Moment {
-    not plan.may_send(decision.message, timetable, caps, contacts_after(past, decisions), now, t)
-      and not plan.may_join(decision.message, decisions, now, t)
+    not plan.may_send(
+      decision.message,
+      setting.timetable,
+      setting.caps,
+      contacts_after(setting.past, decisions),
+      setting.now,
+      t,
+    ) and not plan.may_join(decision.message, decisions, setting.now, t)
   }
 }
 
 // More contacts leave no more room, and a digest's own contact had to fit among the past ones.
-proof fn stuck_in_any_plan(
-  decision: Decision,
-  decisions: [Decision],
-  timetable: Timetable,
-  caps: [Cap],
-  past: [Contact],
-  now: Moment,
-) {
-  require keeps_rules(decisions, timetable, caps, past, now)
+proof fn stuck_in_any_plan(decision: Decision, decisions: [Decision], setting: Setting) {
+  require keeps_rules(decisions, setting)
   require every t: Moment {
-    not plan.may_send(decision.message, timetable, caps, past, now, t)
+    not plan.may_send(
+      decision.message, setting.timetable, setting.caps, setting.past, setting.now, t,
+    )
   }
 
-  claim is_stuck(decision, decisions, timetable, caps, past, now)
+  claim is_stuck(decision, decisions, setting)
 
-  prove every cap in caps {
+  prove every cap in setting.caps {
     every start: Moment {
-      cap.load(contacts_after(past, decisions), start)
-        == cap.load(past, start) + planned_load(cap, decisions, start)
+      cap.load(contacts_after(setting.past, decisions), start)
+        == cap.load(setting.past, start) + planned_load(cap, decisions, start)
     }
   } by {
-    load_adds_up(cap, past, decisions, start)
+    load_adds_up(cap, setting.past, decisions, start)
   }
 
   prove every lead in decisions {
     if lead.outcome is :scheduled(at) {
-      timetable.allows(lead.message.channel, at)
-        and every cap in caps { cap.has_room(past, lead.message.channel, at) }
+      setting.timetable.allows(lead.message.channel, at)
+        and every cap in setting.caps { cap.has_room(setting.past, lead.message.channel, at) }
     }
   }
 }
 
-proof fn settled_refusal_stands(
-  decision: Decision,
-  decisions: [Decision],
-  timetable: Timetable,
-  caps: [Cap],
-  past: [Contact],
-  now: Moment,
-) {
-  require keeps_rules(decisions, timetable, caps, past, now)
-  claim if is_settled(decision, timetable, now) and not is_capped(decision) {
-    is_rightly_refused(decision, decisions, timetable, caps, past, now)
+proof fn settled_refusal_stands(decision: Decision, decisions: [Decision], setting: Setting) {
+  require keeps_rules(decisions, setting)
+  claim if is_settled(decision, setting.timetable, setting.now) and not is_capped(decision) {
+    is_rightly_refused(decision, decisions, setting)
   }
 }
 
@@ -217,38 +206,20 @@ proof fn same_contacts(before: [Decision], after: [Decision], past: [Contact]) {
   }
 }
 
-proof fn explaining_changes_nothing(
-  before: [Decision],
-  after: [Decision],
-  timetable: Timetable,
-  caps: [Cap],
-  past: [Contact],
-  now: Moment,
-) {
-  require sends_the_same(before, after), keeps_rules(before, timetable, caps, past, now)
-  require every decision in after {
-    is_rightly_refused(decision, before, timetable, caps, past, now)
-  }
+proof fn explaining_changes_nothing(before: [Decision], after: [Decision], setting: Setting) {
+  require sends_the_same(before, after), keeps_rules(before, setting)
+  require every decision in after { is_rightly_refused(decision, before, setting) }
 
-  claim keeps_rules(after, timetable, caps, past, now) and refusals(after) <= refusals(before)
-  claim every decision in after {
-    is_rightly_refused(decision, after, timetable, caps, past, now)
-  }
+  claim keeps_rules(after, setting) and refusals(after) <= refusals(before)
+  claim every decision in after { is_rightly_refused(decision, after, setting) }
 
-  same_contacts(before, after, past)
+  same_contacts(before, after, setting.past)
 }
 
-pub proof fn first_plan_keeps_rules(
-  first: [Decision],
-  timetable: Timetable,
-  caps: [Cap],
-  past: [Contact],
-  messages: [plan.Message],
-  now: Moment,
-) {
-  require plan.is_right_plan(first, timetable, caps, past, messages, now)
-  claim keeps_rules(first, timetable, caps, past, now)
+pub proof fn first_plan_keeps_rules(first: [Decision], messages: [plan.Message], setting: Setting) {
+  require plan.is_right_plan(first, messages, setting)
+  claim keeps_rules(first, setting)
   claim every decision in first {
-    decision.moved_from is none and is_settled(decision, timetable, now)
+    decision.moved_from is none and is_settled(decision, setting.timetable, setting.now)
   }
 }
