@@ -285,7 +285,7 @@ fn first_repeat(names: [Text]) -> Text? {
 
   claim if result is some(name) { is_repeated(names, name) }
 
-  var seen = Set<Text>()
+  var seen = Set<Str>()
   for index, name in names {
     invariant every other in seen { names[..index].has(other) }
 

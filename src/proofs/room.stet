@@ -6,6 +6,11 @@ spec fn setting_of(calendar: Calendar, past: Ledger, now: Moment) -> Setting {
   Setting { timetable: calendar.timetable, caps: past.caps, past: past.contacts, now }
 }
 
+// Whether the later plan has more messages in it, and could go out in place of the earlier one.
+spec fn saves_more(before: [Decision], after: [Decision], setting: Setting) -> Bool {
+  keeps_rules(after, setting) and is_no_worse(before, after) and refusals(after) < refusals(before)
+}
+
 // Whether the later plan is fair to each message, and leaves its remaining refusals as they were.
 spec fn is_no_worse(before: [Decision], after: [Decision]) -> Bool {
   after.size == before.size
