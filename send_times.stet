@@ -3,9 +3,11 @@ pub module
 
 import ./src/caps
 import ./src/channel
+import ./src/mistakes
 import ./src/plan
 import ./src/refusal
 import ./src/region
+import ./src/request
 import ./src/schedule as batch
 
 // Returns a plan for each customer, in the request's order.
@@ -18,7 +20,7 @@ pub fn schedule(request: Request) -> List<CustomerPlan> fails InvalidRequest {
 }
 
 // What goes in.
-pub type Request = batch.Request
+pub type Request = request.Request
 pub type Region = region.Region
 pub type Hours = region.Hours
 pub type ClockTime = region.ClockTime
@@ -29,9 +31,9 @@ pub type Channel = channel.Channel
 pub type Channels = channel.Channels
 pub type Cap = caps.Cap
 pub type Period = caps.Period
-pub type Customer = batch.Customer
-pub type PlaceName = batch.PlaceName
-pub type PlaceNames = batch.PlaceNames
+pub type Customer = request.Customer
+pub type PlaceName = request.PlaceName
+pub type PlaceNames = request.PlaceNames
 pub type Contact = caps.Contact
 pub type Message = plan.Message
 
@@ -43,4 +45,4 @@ pub type Rule = refusal.Rule
 pub type QuietPlace = refusal.QuietPlace
 pub type ClosedDay = refusal.ClosedDay
 pub type FullCap = refusal.FullCap
-pub type InvalidRequest = batch.InvalidRequest
+pub type InvalidRequest = mistakes.InvalidRequest

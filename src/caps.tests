@@ -1,7 +1,8 @@
 import ./helpers { cap_of, customer_of, daily, described, jan, outcomes, request_of, utc }
 import ./plan { Message, Outcome }
 import ./region { Hours, Region }
-import ./schedule { Customer }
+import ./request { Customer }
+import ./schedule
 
 fn hour(n: Int) -> Moment { Moment.epoch() + n * 1h }
 

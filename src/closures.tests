@@ -7,7 +7,8 @@ import ./helpers {
 import ./plan { Message, Outcome }
 import ./refusal { ClosedDay }
 import ./region { Hours }
-import ./schedule { Customer, PlaceName }
+import ./request { Customer, PlaceName }
+import ./schedule
 
 test "customers with regions of their own get their own holidays" {
   plans = schedule.schedule(

@@ -6,7 +6,8 @@ import ./helpers {
 }
 import ./plan { Message, Outcome }
 import ./region { Region }
-import ./schedule { Customer, PlaceName, Request }
+import ./request { Customer, PlaceName, Request }
+import ./schedule
 
 const now = jan("11 09:07")
 

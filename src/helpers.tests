@@ -5,7 +5,8 @@ import ./closures { IndexedRegion }
 import ./place { Place }
 import ./plan { Decision, Message, Outcome }
 import ./region { ClockTime, Holiday, Hours, Region }
-import ./schedule { Customer, CustomerPlan, PlaceName, Request }
+import ./request { Customer, PlaceName, Request }
+import ./schedule { CustomerPlan }
 import ./zones { NamedZone }
 
 // Reads a time such as "2027-01-06 14:00".

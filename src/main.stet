@@ -6,7 +6,8 @@ import io
 import json
 import system
 import ./report
-import ./schedule { Request }
+import ./request { Request }
+import ./schedule
 
 // Chooses when each reminder in a JSON request may go out. With no FILE, it reads standard input.
 data Options { file: cli.File? }

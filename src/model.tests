@@ -10,7 +10,8 @@ import ./helpers { daily, utc }
 import ./plan { Decision, Message, Outcome }
 import ./refusal { ClosedDay, FullCap, QuietPlace, Rule }
 import ./region { ClockTime, Holiday, Hours, Region, Weekday }
-import ./schedule { Customer, CustomerPlan, PlaceName, Request }
+import ./request { Customer, PlaceName, Request }
+import ./schedule { CustomerPlan }
 
 const step = 30m
 const steps_tried = 300  // Every random message has expired by then.

@@ -8,7 +8,8 @@ import ./channel { Channel }
 import ./helpers { cap_of, daily, office, pause, region_of, request_of, utc, with_five_texts }
 import ./plan { Message }
 import ./region { Hours, Region, Weekday }
-import ./schedule { Customer, PlaceName, PlaceNames, Request }
+import ./request { Customer, PlaceName, PlaceNames, Request }
+import ./schedule
 
 const now = utc("2027-01-11 09:07")
 
