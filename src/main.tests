@@ -2,8 +2,8 @@
 import json { Json }
 import server/scenarios { CommandResult, run_command, start_command }
 import ./helpers { utc }
-import ./model { crowded_request, random_request }
 import ./plan { Decision, Message, Outcome }
+import ./random_requests { crowded_request, random_request }
 import ./refusal { Rule }
 
 const demo_bytes: [u8] = embed "../demo/request.json"
