@@ -1,5 +1,5 @@
-// Limits the work on requests that could take far longer than their size suggests. The scripts in
-// test/ time them at full size.
+// Limits the work on requests that could take far longer than their size suggests. The scripts
+// test/speed_*.sh time them at full size.
 import random { Rng }
 import tasks
 import time

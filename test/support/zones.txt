@@ -1,3 +1,6 @@
+# The 553 zones whose names have a slash, as Python listed them from the tz database:
+#   sorted(name for name in zoneinfo.available_timezones() if "/" in name)
+# The tests only need many real zones, so this needn't follow a newer database.
 Africa/Abidjan Africa/Accra Africa/Addis_Ababa Africa/Algiers Africa/Asmara Africa/Asmera
 Africa/Bamako Africa/Bangui Africa/Banjul Africa/Bissau Africa/Blantyre Africa/Brazzaville
 Africa/Bujumbura Africa/Cairo Africa/Casablanca Africa/Ceuta Africa/Conakry Africa/Dakar
