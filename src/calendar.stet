@@ -125,8 +125,8 @@ fn Calendar.extend_wait(edit self, goal: Goal, waited: Span) -> Moment {
 
 // Keeps the longest wait that's known for the goal, and returns it.
 fn remember(edit waits: Map<Goal, Span>, goal: Goal, waited: Span) -> Span {
-  known = longest(waited, waits.get(goal) else waited)
-  waits[goal] = known
+  edit known = waits.get_or_insert(goal, waited)
+  known = longest(waited, known)
   known
 }
 
