@@ -1,40 +1,83 @@
 # Polite Reminder Send Times
 
-A Stet library, with a small command, that chooses when customer reminders may go out. Give it
-allowed hours, holidays, rolling caps, past contacts and pending messages. Each message comes back
-**scheduled** at its earliest permitted time, **merged** into a digest, or **refused** with the rule
-that blocked it. A message that can wait may be moved to [make room](#making-room) for one that can't.
-If your sender is a job that runs every so often, the times can match [its runs](#the-senders-runs).
-The library sends nothing, keeps nothing and doesn't read the clock.
+This is a Stet library, with a small command, that chooses when customer reminders may go out. It's
+for a business that sends texts, emails and calls, and doesn't want to wake or pester anyone.
 
-## The command
+You give it your allowed hours, holidays and caps on how often a customer is contacted, and each
+customer's past contacts and pending messages. Each message comes back **scheduled** at its earliest
+permitted time, **merged** into a digest with another, or **refused** with the rule that blocked it.
+If a customer might be in several time zones, the time is allowed in all of them. The library sends
+nothing, keeps nothing and doesn't read the clock.
 
-    stet build
-    tmp/main demo/request.json
+## Planning a batch
+Build the command, and give it a request as JSON:
 
-It reads a request from the file, or from standard input, and prints a line for each message:
+```sh
+stet build
+tmp/main <<'END'
+{
+  "now": "2027-01-15T13:00:00Z",
+  "regions": [{"name": "US", "hours": [{"from": "09:00", "until": "20:00"}]}],
+  "caps": [{"name": "one a day", "limit": 1, "per": "24h"}],
+  "customers": [{
+    "id": "ann",
+    "places": [
+      {"region": "US", "zone": "America/New_York"},
+      {"region": "US", "zone": "America/Los_Angeles"}
+    ],
+    "messages": [
+      {"id": "bill", "channel": "text", "priority": 2, "expires": "2027-01-20T00:00:00Z", "digest": "money"},
+      {"id": "card", "channel": "text", "priority": 2, "expires": "2027-01-20T00:00:00Z", "digest": "money"},
+      {"id": "call", "channel": "phone", "priority": 1, "expires": "2027-01-22T00:00:00Z"},
+      {"id": "sale", "channel": "text", "expires": "2027-01-16T00:00:00Z"}
+    ]
+  }]
+}
+END
+```
 
-    {"customer":"ann","message":"bill","status":"scheduled","at":"2027-01-15T17:00:00Z"}
-    {"customer":"ann","message":"card","status":"merged","at":"2027-01-15T17:00:00Z","into":"bill"}
-    {"customer":"ann","message":"call","status":"scheduled","at":"2027-01-19T18:00:00Z"}
-    {"customer":"ann","message":"sale","status":"refused","blocked_by":{"rule":"cap","name":"one a day"}}
+It prints a line for each message:
 
-Ann might be on either US coast, so her texts wait for 09:00 in Los Angeles. The call then waits out
-the daily cap, a weekend and a holiday.
+```jsonl
+{"customer":"ann","message":"bill","status":"scheduled","at":"2027-01-15T17:00:00Z"}
+{"customer":"ann","message":"card","status":"merged","at":"2027-01-15T17:00:00Z","into":"bill"}
+{"customer":"ann","message":"call","status":"scheduled","at":"2027-01-16T17:00:00Z"}
+{"customer":"ann","message":"sale","status":"refused","blocked_by":{"rule":"cap","name":"one a day"}}
+```
 
-It exits with 0 even if messages were refused, 1 for an invalid request, 2 for a wrong option or
-unreadable input, and 3 if output was lost.
+Ann might be on either US coast, so the bill waits for 09:00 in Los Angeles. The card shares the
+bill's digest, and goes with it as one contact. The cap holds the call back for a day, and the sale
+expires before the cap has room for it.
 
-## The library
+The command can also read a file, as in `tmp/main demo/request.json`. It exits with 0 even if messages
+were refused, 1 for an invalid request, 2 for a wrong option or unreadable input, and 3 if output was
+lost.
+
+## Three things to watch for
+1. **A job that plans afresh at each run must pass the run's time as `now`.** This one matters most.
+   If the job passes its own clock, even 0.2 seconds late, it's always told the next
+   [run](#the-senders-runs), and never sends. With a `send_every` of `15m`, a `now` of 09:15:00.2 gives
+   09:30, and then 09:30:00.2 gives 09:45.
+2. **Where hours are narrow, a small shift can cost a day or a week.** A slightly shorter cap avoids it.
+   - A send may be logged seconds late. With hours of 09:00 to 10:00, hourly runs and a cap of one per
+     `24h`, a text that's logged at 09:00:02 rules out the next day's only run. With `23h`, it doesn't.
+   - The spring clock change makes a week an hour short. With hours of 09:00 to 10:00 on Mondays in New
+     York, a cap of one per `7d` skips 15 March 2027. With `166h`, it doesn't.
+3. **With a `send_every` of `24h`, a message can wait for months, until the clocks change.** The one run
+   is at 00:00 UTC, which hours of 09:00 to 20:00 in New York include only in winter. So a message that's
+   ready on 1 April 2027 goes on 8 November.
+
+## Calling the library
 Add this folder to your project with `stet add FOLDER SCOPE/send_times`, and write
 `import SCOPE/send_times`. Then call `send_times.schedule(request)`, as
 [demo/library.stet](demo/library.stet) does. It returns a plan for each customer, or fails with an
-`InvalidRequest`. [send_times.stet](send_times.stet) lists its types. A request's have the same
-fields as the JSON. A refusal's `Rule` prints in words, with its place, holiday or cap, as in
+`InvalidRequest`. [send_times.stet](send_times.stet) lists the types, and those of a request have the
+same fields as the JSON. A refusal's `Rule` prints in words, with its place, holiday or cap, as in
 `cap "one a day"`.
 
 ## A request
-[demo/request.json](demo/request.json) is a whole one. Fields in brackets may be left out.
+These are a request's parts, and the fields in brackets may be left out.
+[demo/request.json](demo/request.json) uses most of them.
 
 | Part | Fields |
 |-|-|
@@ -50,19 +93,21 @@ fields as the JSON. A refusal's `Rule` prints in words, with its place, holiday 
 
 - A channel is `text`, `email` or `phone`. Without `channels` or `days`, a rule covers them all.
   Times are RFC 3339, with an offset.
-- In a period, `m` is minutes, so `1m` is one minute. Write a month as `30d`.
+- In a period, `m` is minutes, so `1m` is one minute. There's no unit for a month, so write `30d`.
 - The zones `EST`, `MST`, `GMT` and `Factory` are refused as unknown, which makes the whole request
   invalid. The first three are often written for places that change their clocks, and `Factory` is no
   place. Name a place instead, such as `America/New_York`. Other fixed zones, such as `UTC`, `HST` and
   `Etc/GMT+5`, are accepted, and never follow summer time.
 - Any time outside a region's `hours` is quiet, so a channel with no hours is never used.
 - Messages choose their times by higher `priority`, then sooner expiry, then the order given. Each
-  customer's results are in that order.
+  customer's results are in that order. So an urgent message with days to spare can take the last
+  slot of one that then expires, unless it's allowed to [make room](#making-room).
 - One customer's messages with the same channel and `digest` can go as one contact, which counts once
   against the caps. A message isn't held back for a digest if it can go sooner alone.
 - An empty `digest`, `""`, means no digest. Any other is a name, even one of spaces.
 
-The rules are applied in this order, and a refusal names the one that took away the last time:
+A refusal gives one of these rules. They're applied in this order, and it names the one that took
+away the last time:
 
 | Rule | Meaning |
 |-|-|
@@ -73,12 +118,12 @@ The rules are applied in this order, and a refusal names the one that took away 
 | `no_run` | Some times are allowed, but with `send_every` the sender runs at none of them. |
 | `cap` | The named cap, with those listed before it, leaves no time. |
 
-[NOTES.md](NOTES.md) has the finer rules and limits.
+[NOTES.md](NOTES.md) has the finer rules.
 
 ## The sender's runs
-A request's `send_every` says that the sender runs at 00:00 UTC each day, and then once every
-`send_every`. Messages then go only at those runs, which are the same for all customers and channels.
-Without it, a message can go at any moment.
+If your sender is a job that runs every so often, give the request a `send_every`. It says that the
+sender runs at 00:00 UTC each day, and then once in each such period. Messages then go only at those
+runs, which are the same for all customers and channels. Without it, a message can go at any moment.
 
 In [demo/send_every.json](demo/send_every.json), `now` is 09:07, and the request has
 `"send_every": "15m"`. So the bill waits for the next run:
@@ -128,8 +173,11 @@ each save, the tries start again from the first message that's still refused, un
   in the final plan. Otherwise they get the first plan as it is.
 
 ## What's proved and what's tested
-**Proved** of every call of the library ([send_times.stet](send_times.stet),
-[src/schedule.stet](src/schedule.stet), [src/promises/schedule.stet](src/promises/schedule.stet)):
+A proved statement holds for every input, and `stet prove` checks it. A tested one has only been
+tried on examples or on random requests, by `stet test --scripts`. The exact promises are in
+[src/schedule.stet](src/schedule.stet) and [src/promises/](src/promises/).
+
+**These are proved of every call of the library:**
 - It ends without a panic, given enough memory. How long it takes is only tested.
 - It rejects a request with any of these mistakes, names one that's really there, and accepts all
   other requests:
@@ -141,8 +189,7 @@ each save, the tries start again from the first message that's still refused, un
 - With `send_every`, whatever goes out does so at one of the sender's runs, and each `moved_from` is a
   run too. Without it, no message is refused with `no_run`.
 
-**Proved** of every plan that it returns ([src/promises/plan.stet](src/promises/plan.stet),
-[src/promises/room.stet](src/promises/room.stet), [src/promises/refusal.stet](src/promises/refusal.stet)):
+**These are proved of every plan that it returns:**
 - Whatever goes out is in allowed hours and off holidays in all of the customer's places, is ready,
   and hasn't expired.
 - Those hours and holidays go by the date, weekday and time that the zone library gives for the
@@ -166,64 +213,43 @@ each save, the tries start again from the first message that's still refused, un
 - If making room saved any of a customer's messages, their refusals count all of the final plan's
   contacts instead. No refused message then has a time left in that plan, alone or in a digest.
 
-**Only tested:**
-- That making room follows [its steps](#making-room): that it saves every message that they can save,
-  moves no other contacts than they do, and gives the times that they give. Examples and a slow model
-  check that.
-- The proofs start at the library's `Request` and stop at its plans. Reading the JSON (with its
-  defaults, times and periods), printing the lines, the wording of errors and the exit codes are
-  tested by examples, and by comparing the command with the library on random requests.
-- Which one is named when several places are quiet, or several holidays fall at once. A slow model of
-  all the rules checks that, around clock changes, in zones with odd offsets and to the microsecond.
-- That a request without `send_every` gets exactly the answer that it did before there was such a
-  field. The examples and the slow model's rules from that time still hold.
-- That a long closure, a far expiry, many regions or a banned channel leaves a batch quick. Tests count
-  the steps that random requests take, and time the command on full-sized ones. The shortcuts that
-  keep it quick are covered by the proofs above.
-- That a refusal spells a zone's name as the request did.
-- That memory grows only with the size of the request and the zones that it names. For requests that
-  make room, it was only measured by hand.
-- Adding the library to another project, and running demo/library.stet there with only its import
-  changed. That covers the wording of each kind of refusal.
+**These are only tested:**
+- Making room follows [its steps](#making-room): it saves every message that they can save, moves no
+  other contacts than they do, and gives the times that they give. Examples and a slow model of all
+  the rules check that.
+- The command reads its JSON, prints its lines, words its errors and exits as this page says. The
+  proofs start at the library's `Request` and stop at its plans, so examples check the rest, and the
+  command is compared with the library on random requests.
+- A refusal names the first that's listed when several places are quiet, or several holidays fall at
+  once. The slow model checks that, around clock changes, in zones with odd offsets and to the
+  microsecond.
+- A refusal spells a zone's name as the request did.
+- A long closure, a far expiry, many regions or a banned channel leaves a batch quick. Tests count the
+  steps that random requests take, and time the command on full-sized ones. The proofs above cover the
+  answers that the shortcuts give.
+- Memory grows only with the size of the request and the zones that it names. For requests that make
+  room, that was only measured by hand.
+- Another project can add the library and run demo/library.stet, and each kind of refusal prints in
+  words there.
 
 If a request has several mistakes, nothing says which one is reported.
 
-**Checked at run time,** as a value is built or read: hours begin before they end and lie within a
-day, a period is above zero, a limit isn't negative, and a list of places, channels or days isn't
-empty. The command reports a breach as an invalid request. In a caller's own code, it's a panic.
+**Some rules are checked as a value is built or read.** Hours must begin before they end and lie
+within a day, a period must be above zero, a limit can't be negative, and a list of places, channels
+or days can't be empty. The command reports a breach as an invalid request. In a caller's own code,
+it's a panic.
 
-**Trusted:** the claims of Stet's own libraries, and the tz database that's built into the program.
-Rebuild with a newer one when a country changes its clocks.
+**The proofs trust** the claims of Stet's own libraries, and the tz database that's built into the
+program. Rebuild with a newer one when a country changes its clocks.
 
-**Speed:** 100,000 customers with 5 messages each take about a second and 250 MB, with or without
-`send_every`. The work grows with the square of one customer's messages: 20,000 for one customer took
-4 to 9 seconds, and 2,000 took 2 seconds where the places share hours for only a few weeks a year.
+## Speed
+An ordinary batch, of 100,000 customers with 5 messages each, takes about a second and 250 MB. It takes
+about 2 seconds if room has to be made for each customer, and about 4 if messages never expire and
+customers are spread over all the world's zones. These requests stay slow:
 
-A closure of any length, or a region for each customer, adds little to that. A far expiry is honored
-in full, and adds little either, unless a customer's places never share hours, or never at a run.
-Ruling that out up to the year 9999 costs about 12 ms for each of their zones that changes its clocks,
-once in a request, which is 2.5 seconds for all the world's. It also costs about 50 µs for each such
-list of places and channel.
-
-Two rarer requests stay slower. The cost is for each list of places and channel, so it only adds up
-when most customers have a list, or a region, of their own:
-
-| Request | Cost | For 100,000 lists |
-|-|-|-|
-| A far expiry, and places that never share hours or a run, with `Asia/Gaza` or `Asia/Hebron` among them. Those zones' clock changes follow no yearly rule until 2087, so the years up to then are searched. | 0.25 ms with two zones, and about 1 ms with four | 25 s with two zones |
-| A closure that a customer's regions share out, as when each closes every other day | About 0.2 µs each time that it passes from one region to another | 8 s for a year of single days |
-
-Making room adds no tries for a customer with no `can_wait_until`, or with no message that a cap
-refused. Nor are any moves tried for a message that a ban or the past contacts rule out by
-themselves. Otherwise, before each save and after the last, every refused message may try every
-movable contact, and each try goes over all of that customer's messages and past contacts. So at
-worst the work grows with about the fourth power of one customer's messages. With `can_wait_until`
-on every message, 100,000 customers with 5 messages each took about 2 seconds, and 12,500 customers
-with 30 texts each, 10 of them saved, took 7 seconds. Ten banned calls each made that 9 seconds, and
-50 made it 16. One customer, with half of their messages refused at first, took:
-
-| Messages | If all can be saved | If the first half of those can't be |
-|-|-|-|
-| 100 | 0.02 s | 0.4 s |
-| 200 | 0.15 s | 7 s |
-| 400 | 1.3 s | 110 s |
+| Request | Time |
+|-|-|
+| One customer has thousands of messages. The work grows with the square of their number. | 20,000 messages take up to about 15 s. |
+| Customers have dozens of messages that can wait, and many that a cap refuses. The work can grow with the fourth power of one customer's messages. | 12,500 customers with 40 each take about 9 s. One customer with 400 can take a minute or two. |
+| Messages never expire, and each customer has their own list of places that never share hours or a run, with `Asia/Gaza` or `Asia/Hebron` among them. | 100,000 customers with two places each take 15 to 25 s. |
+| Each customer has their own list of regions, which take turns to be closed. | 100,000 customers take about 8 s for a year of alternate days. |

@@ -22,6 +22,12 @@ demo=$(dirname "$0")/../demo
 expect_exit 0 "$PROGRAM" "$demo/request.json"
 diff "$demo/plan.jsonl" out
 
+# README.md's example prints what the page shows.
+readme=$(dirname "$0")/../README.md
+sed -n "/^tmp\/main <<'END'$/,/^END$/p" "$readme" | sed '1d;$d' > in
+expect_exit 0 "$PROGRAM" < in
+sed -n '/^```jsonl$/,/^```$/p' "$readme" | sed '1d;$d' | diff - out
+
 echo '{"now":"2027-01-15T13:00:00Z","regions":[],"customers":[{"id":"ann","places":[]}]}' > in
 expect_exit 1 "$PROGRAM" in
 expect_text err 'must name a place'
