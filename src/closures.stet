@@ -42,6 +42,7 @@ pub fn IndexedRegion.new(region: Region) -> IndexedRegion {
 
   var closures = Closures()
   for done, index in order {
+    // A day can join a later closure only because those that are already in are right.
     invariant are_right(closures, region)
     invariant every other in order[..done] { is_listed(region.holidays[other], closures) }
 

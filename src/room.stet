@@ -146,6 +146,7 @@ fn try_moving(
     if at >= try decision.message.can_wait_until { return none }
   }
 
+  // One refused message has a time now, and no other has lost its own.
   proof count_falls(decisions, trial, decision => decision.outcome is :refused(_))
   trial
 }

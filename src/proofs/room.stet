@@ -178,6 +178,7 @@ proof fn stuck_in_any_plan(decision: Decision, decisions: [Decision], setting: S
     load_adds_up(cap, setting.past, decisions, start)
   }
 
+  // A digest that the message could join is at a time that it could have had by itself.
   prove every lead in decisions {
     if lead.outcome is :scheduled(at) {
       setting.timetable.allows(lead.message.channel, at)

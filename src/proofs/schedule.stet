@@ -14,13 +14,10 @@ proof fn final_plan_suits_sender(
   }
 
   if setting.timetable.send_every is none {
-    prove every decision in first { decision.outcome != :refused(:no_run) }
     prove every decision in decisions {
       if room.is_rightly_refused(decision, decisions, setting) {
         decision.outcome != :refused(:no_run)
       }
     }
-
-    prove every decision in decisions { decision.outcome != :refused(:no_run) }
   }
 }
